@@ -1,0 +1,3 @@
+# bookbox
+
+Call numbers for a library that keeps its books in traveling boxes.
