@@ -19,6 +19,36 @@ Subject is Ordered
 Mark is Ordered
 CallNumber is Ordered
 
+// The first part that differs decides the order. `places` is any length that all the digits fit in.
+pub proof fn shelf_order(a: CallNumber, b: CallNumber, places: Size) {
+  require a.subject.decimals.size <= places, b.subject.decimals.size <= places
+  require a.mark.digits.size <= places, b.mark.digits.size <= places
+
+  spec a_decimals = fraction.scaled(a.subject.decimals.bytes, places)
+  spec b_decimals = fraction.scaled(b.subject.decimals.bytes, places)
+  spec a_digits = fraction.scaled(a.mark.digits.bytes, places)
+  spec b_digits = fraction.scaled(b.mark.digits.bytes, places)
+  claim (a < b)
+    == if a.collection != b.collection {
+      a.collection < b.collection
+    } else if a.subject.class != b.subject.class {
+      a.subject.class < b.subject.class
+    } else if a_decimals != b_decimals {
+      a_decimals < b_decimals
+    } else if a.mark.initial != b.mark.initial {
+      a.mark.initial < b.mark.initial
+    } else if a_digits != b_digits {
+      a_digits < b_digits
+    } else {
+      a.volume < b.volume
+    }
+
+  fraction.ordered_by_value(a.subject.decimals, b.subject.decimals, places)
+  fraction.ordered_by_value(b.subject.decimals, a.subject.decimals, places)
+  fraction.ordered_by_value(a.mark.digits, b.mark.digits, places)
+  fraction.ordered_by_value(b.mark.digits, a.mark.digits, places)
+}
+
 pub Subject is Shown {
   fn text(self) -> Text {
     if @decimals.is_empty() { @class.zero_pad(3) } else { "{@class.zero_pad(3)}.{@decimals}" }

@@ -5,9 +5,55 @@
 pub type Fraction = Text where it.bytes.all(c => c.is_digit()) and not it.ends_with("0")
 
 // Returns none unless `text` is all digits. No digits at all make zero.
-pub fn parse(text: Str) -> Fraction? { Fraction.of(text.trim_end_chars("0")) }
+pub fn parse(text: Str) -> Fraction? {
+  claim (result is not none) == text.bytes.all(c => c.is_digit())
+  claim if result is some(digits) {
+    text.starts_with(digits) and every at in digits.size..text.size { text[at] == '0' }
+  }
+
+  Fraction.of(text.trim_end_chars("0"))
+}
 
 expect parse("630") == "63"
 expect parse("007") == "007"
 expect parse("00") == ""
 expect parse("6x0") is none
+
+// The value of some digits after the point, in units of 10 to the power of minus `places`.
+pub spec fn scaled(digits: [u8], places: Int) -> Int {
+  if places <= 0 or digits.size == 0 { return 0 }
+  (Int(digits[0]) - Int('0')) * 10.power(places - 1) + scaled(digits[1..], places - 1)
+}
+
+// Fractions compare as their values do, however long they are.
+pub proof fn ordered_by_value(a: Fraction, b: Fraction, places: Size) {
+  require a.size <= places, b.size <= places
+  claim (a < b) == (scaled(a.bytes, places) < scaled(b.bytes, places))
+
+  less_is_smaller(a.bytes, b.bytes, places)
+  less_is_smaller(b.bytes, a.bytes, places)
+}
+
+spec fn is_trimmed(digits: [u8]) -> Bool {
+  (every c in digits { '0' <= c <= '9' }) and (digits.size == 0 or digits[digits.size - 1] != '0')
+}
+
+proof fn less_is_smaller(a: [u8], b: [u8], places: Int) {
+  require is_trimmed(a), is_trimmed(b), a.size <= places, b.size <= places
+  claim if a.less(b) { scaled(a, places) < scaled(b, places) }
+
+  scaled_is_in_range(b, places)
+  if a.size > 0 and b.size > 0 {
+    scaled_is_in_range(a[1..], places - 1)
+    scaled_is_in_range(b[1..], places - 1)
+    less_is_smaller(a[1..], b[1..], places - 1)
+  }
+}
+
+proof fn scaled_is_in_range(digits: [u8], places: Int) {
+  require is_trimmed(digits), digits.size <= places
+  claim 0 <= scaled(digits, places) < 10.power(places)
+  claim (scaled(digits, places) == 0) == (digits.size == 0)
+
+  if digits.size > 0 { scaled_is_in_range(digits[1..], places - 1) }
+}
