@@ -1,19 +1,45 @@
-// The bookbox command.
+// The bookbox command. Only this module reads and writes, and it prints nothing unless the whole
+// job succeeds.
 import cli
 import io
-import ./call_number
+import system
+import ./packing_list
+import ./sorting
 
-// Prints a call number in its standard form.
-data Options { number: Text }
+// Keeps a traveling library's boxes in order. Each command reads a packing list from FILE, or from
+// standard input, with lines such as: J 599.63 M42 v.2 | Author | Title
+type Command =
+  | sort(file: cli.FileOrDash?)  // put each box's books in call number order
 
-Options is cli.Cli { number as "CALL-NUMBER" }
+Command is cli.Cli
+
+fn Command.file(self) -> cli.FileOrDash? {
+  match self {
+    :sort(file) => file
+  }
+}
+
+fn Command.run(self, list: Str) -> Text {
+  match self {
+    :sort(_) => packing_list.format(sorting.sort_each(packing_list.parse(list)))
+  }
+}
 
 fn main() -> u8 {
-  options = cli.read<Options>("bookbox") catch e { return cli.report(e) }
-  number = call_number.parse(options.number) catch mistake {
-    return io.report(1, "bookbox: {mistake.message}")
+  command = cli.read<Command>("bookbox") catch e { return cli.report(e) }
+  input = io.reader_or_stdin(command.file()?.path()).read_all() catch e {
+    return io.report(2, "bookbox: {e}")
   }
 
-  Console.print("{number}")
+  list = input.utf8() else return io.report(2, "bookbox: the list isn't UTF-8 text")
+  output = command.run(list) catch refusal {
+    reason = system.unquoted_line(refusal.reason)
+    return io.report(1, "bookbox: line {refusal.line_number}: {reason}")
+  }
+
+  io.with_stdout(add => add(output)) catch e {
+    return io.report(3, "bookbox: the output is incomplete: {e}")
+  }
+
   0
 }

@@ -1,0 +1,68 @@
+// These tests run the real main on a simulated machine.
+import server/scenarios { CommandResult, run_command, start_command }
+
+fn with_tool(scene: fn()) {
+  scenarios.run(main, autostart: false, files: [("list", "200 B2\n100 A1\n")], scene)
+}
+
+fn printed(lines: [Str]) -> CommandResult { CommandResult { stdout: lines.join("\n") + "\n" } }
+
+fn refused(message: Str) -> CommandResult {
+  CommandResult { exit_code: 1, stderr: "bookbox: {message}\n" }
+}
+
+test "sort orders each box, and keeps each line as it was written" with scenarios {
+  input = """
+    [Box 1]
+    J 599.7 A1
+    j 599.630 M42 v.10 | Mwangi | Camels, first copy
+    J 599.63 M5
+    J 599.63 M42 v.10|Mwangi|Camels, another copy
+    J 599.63 M42 v.2
+    [Box 2]
+    REF 030 W6
+    910 B3
+    """
+  with_tool(() => {
+    expect run_command("sort", input: input) == printed([
+      "[Box 1]",
+      "J 599.63 M42 v.2",
+      "j 599.630 M42 v.10 | Mwangi | Camels, first copy",
+      "J 599.63 M42 v.10|Mwangi|Camels, another copy",
+      "J 599.63 M5",
+      "J 599.7 A1",
+      "",
+      "[Box 2]",
+      "910 B3",
+      "REF 030 W6",
+    ])
+  })
+}
+
+test "the list comes from a file or from standard input" with scenarios {
+  with_tool(() => {
+    expect run_command("sort list") == printed(["100 A1", "200 B2"])
+    expect run_command("sort -", input: "300 C3") == printed(["300 C3"])
+    expect run_command("sort") == CommandResult {}
+  })
+}
+
+test "each kind of failure has its exit code" with scenarios {
+  with_tool(() => {
+    expect run_command("sort", input: "100 A1\n200")
+      == refused("line 2: expected an author mark of a letter and digits, as in M42")
+    expect run_command("sort x")
+      == CommandResult { exit_code: 2, stderr: "bookbox: \"x\": no such file or folder\n" }
+    expect run_command("sort", input: [0xff])
+      == CommandResult { exit_code: 2, stderr: "bookbox: the list isn't UTF-8 text\n" }
+    expect run_command("shuffle").exit_code == 2
+  })
+}
+
+test "a reader that goes away ends the tool with 141" with scenarios {
+  with_tool(() => {
+    process = start_command("sort list")
+    process.close_output()
+    expect process.wait_for_exit(1m) == 141
+  })
+}

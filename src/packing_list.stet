@@ -1,0 +1,66 @@
+// A packing list has a line for each book, and may have a heading for each box:
+//
+//     [Box 1]
+//     J 599.63 M42 v.2 | Mwangi, Grace | Camels of the North
+import ./call_number { CallNumber }
+
+// `text` is the book's whole line, which is printed again as it was written.
+pub data Book { line_number: Int, text: Text, number: CallNumber }
+
+// The books that come before any heading are in a box with no name.
+pub data BookBox { name: Text?, books: List<Book> }
+
+// Why a command can't do its job with this list, and the line to look at.
+pub data Refusal { line_number: Int, reason: Text }
+
+pub fn parse(text: Str) -> List<BookBox> {
+  var boxes = List<BookBox>(), names = Set<Text>()
+  for at, line in text.lines() {
+    line_number = at + 1
+    match parse_line(line, line_number) {
+      :blank => {}
+      :heading(name) => {
+        if not names.add(name) {
+          fail Refusal { line_number, reason: "{name} is listed twice" }
+        }
+
+        boxes.push(BookBox { name, books: [] })
+      }
+      :book(book) => {
+        if boxes.is_empty() { boxes.push(BookBox { name: none, books: [] }) }
+        boxes[boxes.size - 1].books.push(book)
+      }
+    }
+  }
+
+  boxes
+}
+
+type Line = blank | heading(Text) | book(Book)
+
+fn parse_line(line: Str, line_number: Int) -> Line {
+  // A stray carriage return would hide the books after it in this one's title.
+  if line.split('\t').any(part => part.has_controls()) {
+    fail Refusal { line_number, reason: "the line has a control character in it" }
+  }
+
+  if line.is_blank() { return :blank }
+  if line.trim().strip_prefix("[") is some(rest) {
+    if rest.strip_suffix("]") is some(name) and not name.is_blank() { return :heading(name.trim()) }
+    fail Refusal { line_number, reason: "expected a box's name in brackets, as in [Box 1]" }
+  }
+
+  number = call_number.parse(line.cut('|').0) catch mistake {
+    fail Refusal { line_number, reason: mistake.message }
+  }
+
+  :book(Book { line_number, text: line, number })
+}
+
+pub fn format(boxes: [BookBox]) -> Text { boxes.map(format_box).join("\n") }
+
+fn format_box(box: BookBox) -> Text {
+  var text = if box.name is some(name) { "[{name}]\n" } else { "" }
+  for book in box.books { text.add("{book.text}\n") }
+  text
+}

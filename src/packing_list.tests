@@ -1,0 +1,20 @@
+test "books belong to the heading above them" {
+  boxes = parse("100 A1\n\n[ Box 1 ]\n200 B2 | Bii\n300 C3 | | A | B\n[Spare]")
+  expect boxes.map(box => box.name) == [none, "Box 1", "Spare"]
+  expect boxes.map(box => box.books.map(book => book.line_number)) == [[1], [4, 5], []]
+}
+
+test "a list from Windows reads the same" {
+  expect parse("\u{feff}[Box 1]\r\n100 A1\t| Ali\r\n") == parse("[Box 1]\n100 A1\t| Ali")
+}
+
+test "a bad line is refused by its number" {
+  line = each("[Box 2", "[ ]", "[Box 1]", "100 | Ali", "| Ali", "100 A1 | Ali\r200 B2", "[\u{1b}c]")
+  expect parse("[Box 1]\n\n{line}\n") fails Refusal { line_number: 3, .. }
+}
+
+test "a damaged list is read or refused" (position: u8, new_char: Char) {
+  list = "[Box 1]\nJ 599.63 M42 v.2 | Mwangi | Camels\n"
+  at = Int(position) % list.size
+  _ = parse("{list[..at]}{new_char}{list[at + 1..]}") catch _ { return }
+}
