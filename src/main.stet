@@ -4,24 +4,27 @@ import cli
 import io
 import system
 import ./packing_list
+import ./report
 import ./sorting
 
 // Keeps a traveling library's boxes in order. Each command reads a packing list from FILE, or from
 // standard input, with lines such as: J 599.63 M42 v.2 | Author | Title
 type Command =
-  | sort(file: cli.FileOrDash?)  // put each box's books in call number order
+  | sort(file: cli.FileOrDash?)   // put each box's books in call number order
+  | moves(file: cli.FileOrDash?)  // list the fewest books to move in each box
 
 Command is cli.Cli
 
 fn Command.file(self) -> cli.FileOrDash? {
   match self {
-    :sort(file) => file
+    :sort(file) | :moves(file) => file
   }
 }
 
 fn Command.run(self, list: Str) -> Text {
   match self {
     :sort(_) => packing_list.format(sorting.sort_each(packing_list.parse(list)))
+    :moves(_) => report.moves_for(packing_list.parse(list))
   }
 }
 

@@ -39,6 +39,27 @@ test "sort orders each box, and keeps each line as it was written" with scenario
   })
 }
 
+test "moves says where each stray book goes" with scenarios {
+  input = """
+    [Box 1]
+    599.7 A1
+    599.63 M420 v.2 | Mwangi | Camels
+    599.63 M42 v.10
+    599.63 M5
+    020 Z9
+    [Box 2]
+    910 B3
+    """
+  with_tool(() => {
+    expect run_command("moves", input: input) == printed([
+      "Box 1: move 2 of 5 books",
+      "  put 020 Z9 (line 6) first",
+      "  put 599.7 A1 (line 2) right after 599.63 M5 (line 5)",
+      "Box 2: in order",
+    ])
+  })
+}
+
 test "the list comes from a file or from standard input" with scenarios {
   with_tool(() => {
     expect run_command("sort list") == printed(["100 A1", "200 B2"])

@@ -7,8 +7,18 @@ import ./call_number { CallNumber }
 // `text` is the book's whole line, which is printed again as it was written.
 pub data Book { line_number: Int, text: Text, number: CallNumber }
 
+// The line number tells copies apart.
+pub Book is Shown {
+  fn text(self) -> Text { "{@written_parts().join(" ")} (line {@line_number})" }
+}
+
+// The call number as the list spells it, which is how the book's spine does.
+pub fn Book.written_parts(self) -> List<Str> { @text.cut('|').0.words().list() }
+
 // The books that come before any heading are in a box with no name.
 pub data BookBox { name: Text?, books: List<Book> }
+
+pub fn BookBox.title(self) -> Text { @name else "Unnamed box" }
 
 // Why a command can't do its job with this list, and the line to look at.
 pub data Refusal { line_number: Int, reason: Text }
