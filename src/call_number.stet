@@ -63,7 +63,7 @@ pub CallNumber is Shown {
   fn text(self) -> Text { @parts().join(" ") }
 }
 
-fn CallNumber.parts(self) -> List<Text> {
+pub fn CallNumber.parts(self) -> List<Text> {
   var parts = List<Text>()
   if not @collection.is_empty() { parts.push(@collection) }
   parts.push("{@subject}")

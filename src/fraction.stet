@@ -19,6 +19,67 @@ expect parse("007") == "007"
 expect parse("00") == ""
 expect parse("6x0") is none
 
+// Returns the shortest beginning of `high` whose value is above `low`.
+pub fn shortest_above(low: Fraction, high: Fraction) -> Fraction {
+  require low < high
+  claim low < result <= high and high.starts_with(result)
+  claim every other: Fraction {
+    if high.starts_with(other) and low < other { other.starts_with(result) }
+  }
+
+  at = first_difference(low, high)
+  proof is_above(low.bytes, high[..=at].bytes, at)
+  prove every other: Fraction {
+    if high.starts_with(other) and low < other { other.size > at }
+  } by {
+    is_not_above(low.bytes, other.bytes)
+  }
+
+  high[..=at]
+}
+
+// Returns the first place where the digits differ.
+fn first_difference(low: Fraction, high: Fraction) -> Size {
+  require low < high
+  claim result < high.size and rises_at(low.bytes, high.bytes, result)
+
+  var at = 0
+  while digit(low.bytes, at) == high[at] {
+    invariant at < high.size and every before in 0..at { digit(low.bytes, before) == high[before] }
+
+    proof if at + 1 == high.size { is_not_above(low.bytes, high.bytes) }
+    at += 1
+  }
+
+  proof if digit(low.bytes, at) > high[at] { is_above(high.bytes, low.bytes, at) }
+  at
+}
+
+// A fraction goes on with zeros after its last digit.
+fn digit(digits: [u8], at: Size) -> u8 { digits.get(at) else '0' }
+
+spec fn padded(digits: [u8], at: Int) -> u8 { digits.get(at) else '0' }
+
+spec fn rises_at(low: [u8], high: [u8], at: Int) -> Bool {
+  at >= 0
+    and padded(low, at) < padded(high, at)
+    and every before in 0..at { padded(low, before) == padded(high, before) }
+}
+
+proof fn is_above(low: [u8], high: [u8], at: Int) {
+  require rises_at(low, high, at), every c in low { c >= '0' }
+  claim low.less(high)
+
+  if at > 0 and low.size > 0 and high.size > 0 { is_above(low[1..], high[1..], at - 1) }
+}
+
+proof fn is_not_above(low: [u8], other: [u8]) {
+  require is_trimmed(other)
+  claim if every at, c in other { padded(low, at) == c } { not low.less(other) }
+
+  if low.size > 0 and other.size > 0 { is_not_above(low[1..], other[1..]) }
+}
+
 // The value of some digits after the point, in units of 10 to the power of minus `places`.
 pub spec fn scaled(digits: [u8], places: Int) -> Int {
   if places <= 0 or digits.size == 0 { return 0 }

@@ -10,14 +10,15 @@ import ./sorting
 // Keeps a traveling library's boxes in order. Each command reads a packing list from FILE, or from
 // standard input, with lines such as: J 599.63 M42 v.2 | Author | Title
 type Command =
-  | sort(file: cli.FileOrDash?)   // put each box's books in call number order
-  | moves(file: cli.FileOrDash?)  // list the fewest books to move in each box
+  | sort(file: cli.FileOrDash?)    // put each box's books in call number order
+  | moves(file: cli.FileOrDash?)   // list the fewest books to move in each box
+  | ranges(file: cli.FileOrDash?)  // print a range label for each box
 
 Command is cli.Cli
 
 fn Command.file(self) -> cli.FileOrDash? {
   match self {
-    :sort(file) | :moves(file) => file
+    :sort(file) | :moves(file) | :ranges(file) => file
   }
 }
 
@@ -25,6 +26,7 @@ fn Command.run(self, list: Str) -> Text {
   match self {
     :sort(_) => packing_list.format(sorting.sort_each(packing_list.parse(list)))
     :moves(_) => report.moves_for(packing_list.parse(list))
+    :ranges(_) => report.ranges_for(packing_list.parse(list))
   }
 }
 

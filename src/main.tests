@@ -60,6 +60,28 @@ test "moves says where each stray book goes" with scenarios {
   })
 }
 
+test "ranges labels each box that has books" with scenarios {
+  input = "[One]\nJ 599.5 K3\n020 A1\n[Spare]\n[Two]\nJ 636 B2\nJ 599.63 M42\n[Three]\nREF 030 W6"
+  with_tool(() => {
+    expect run_command("ranges", input: input) == printed([
+      "One: before J 599.6",
+      "Spare: empty",
+      "Two: from J 599.6, before REF",
+      "Three: from REF",
+    ])
+    expect run_command("ranges list") == printed(["Unnamed box: all call numbers"])
+  })
+}
+
+test "ranges refuses boxes that overlap or share a call number" with scenarios {
+  first = each("200 B2", "300 C30")
+  with_tool(() => {
+    expect run_command("ranges", input: "[One]\n300 C3\n100 A1\n[Two]\n400 D4\n{first}") == refused(
+      "line 6: no label can tell One from Two, since {first} (line 6) doesn't come after 300 C3 (line 2)"
+    )
+  })
+}
+
 test "the list comes from a file or from standard input" with scenarios {
   with_tool(() => {
     expect run_command("sort list") == printed(["100 A1", "200 B2"])
