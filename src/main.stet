@@ -3,30 +3,43 @@
 import cli
 import io
 import system
-import ./packing_list
+import ./packing_list { BookBox }
 import ./report
 import ./sorting
 
 // Keeps a traveling library's boxes in order. Each command reads a packing list from FILE, or from
 // standard input, with lines such as: J 599.63 M42 v.2 | Author | Title
 type Command =
-  | sort(file: cli.FileOrDash?)    // put each box's books in call number order
-  | moves(file: cli.FileOrDash?)   // list the fewest books to move in each box
-  | ranges(file: cli.FileOrDash?)  // print a range label for each box
+  | sort(file: cli.FileOrDash?, Sort)  // put each box's books in call number order
+  | moves(file: cli.FileOrDash?)       // list the fewest books to move in each box
+  | ranges(file: cli.FileOrDash?)      // print a range label for each box
+
+data Sort {
+  per_box: sorting.Capacity?,  // sort all the books together, into new boxes of at most N
+}
 
 Command is cli.Cli
+Sort is cli.Cli { per_box as "--per-box N" }
 
 fn Command.file(self) -> cli.FileOrDash? {
   match self {
-    :sort(file) | :moves(file) | :ranges(file) => file
+    :sort(file, _) | :moves(file) | :ranges(file) => file
   }
 }
 
 fn Command.run(self, list: Str) -> Text {
   match self {
-    :sort(_) => packing_list.format(sorting.sort_each(packing_list.parse(list)))
+    :sort(_, options) => packing_list.format(options.apply(packing_list.parse(list)))
     :moves(_) => report.moves_for(packing_list.parse(list))
     :ranges(_) => report.ranges_for(packing_list.parse(list))
+  }
+}
+
+fn Sort.apply(self, boxes: [BookBox]) -> List<BookBox> {
+  if @per_box is some(capacity) {
+    sorting.repack(boxes, capacity)
+  } else {
+    sorting.sort_each(boxes)
   }
 }
 

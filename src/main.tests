@@ -39,6 +39,18 @@ test "sort orders each box, and keeps each line as it was written" with scenario
   })
 }
 
+test "sort --per-box fills new boxes, and keeps copies together" with scenarios {
+  input = "[Red]\n300 C3\n200 B2\n[Blue]\n100 A1\n200 B20\n400 D4"
+  with_tool(() => {
+    expect run_command("sort --per-box 2", input: input) == printed([
+      "[Box 1]", "100 A1", "", "[Box 2]", "200 B2", "200 B20", "", "[Box 3]", "300 C3", "400 D4",
+    ])
+    expect run_command("sort --per-box 1", input: input)
+      == refused("line 6: 200 B2 has more copies than fit in a box of 1")
+    expect run_command("sort --per-box 0", input: input).exit_code == 2
+  })
+}
+
 test "moves says where each stray book goes" with scenarios {
   input = """
     [Box 1]

@@ -1,5 +1,5 @@
 // Puts books in shelf order.
-import ./packing_list { Book, BookBox }
+import ./packing_list { Book, BookBox, Refusal }
 
 // Each book stays in its box, and copies of a call number keep the order that they had.
 pub fn sort_each(boxes: [BookBox]) -> List<BookBox> {
@@ -12,6 +12,50 @@ pub fn sort_each(boxes: [BookBox]) -> List<BookBox> {
 
   boxes.map(box => BookBox { name: box.name, books: box.books.sorted_by(book => book.number) })
 }
+
+pub type Capacity = Int where it >= 1, "must be at least 1"
+
+// Sorts all the books together, and fills new boxes with them. Copies of a call number go in the
+// same box, since no label could tell two boxes that shared one apart.
+pub fn repack(boxes: [BookBox], capacity: Capacity) -> List<BookBox> {
+  claim if succeeds {
+    is_permutation(all_books(result), all_books(boxes)) and is_in_shelf_order(all_books(result))
+  }
+
+  claim if succeeds {
+    every box in result { 1 <= box.books.size <= capacity }
+  }
+
+  books = boxes.flat_map(box => box.books).sorted_by(book => book.number)
+  var packed = List<BookBox>(), start = 0
+  while start < books.size {
+    invariant 0 <= start <= books.size and all_books(packed) == books[..start]
+
+    end = start + boxful(books[start..], capacity)
+    packed.push(BookBox { name: "Box {packed.size + 1}", books: books[start..end] })
+    start = end
+  }
+
+  packed
+}
+
+// Returns how many of these sorted books go in the next box.
+fn boxful(books: [Book], capacity: Capacity) -> Size {
+  if books.size <= capacity { return books.size }
+
+  left_out = books[capacity]
+  count = books[..capacity].partition_point(book => book.number < left_out.number)
+  if count == 0 {
+    fail Refusal {
+      line_number: left_out.line_number,
+      reason: "{left_out.number} has more copies than fit in a box of {capacity}",
+    }
+  }
+
+  count
+}
+
+pub spec fn all_books(boxes: [BookBox]) -> [Book] { boxes.flat_map(box => box.books) }
 
 pub spec fn is_in_shelf_order(books: [Book]) -> Bool {
   every at in 1..books.size { books[at - 1].number <= books[at].number }
