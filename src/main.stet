@@ -6,12 +6,14 @@ import system
 import ./packing_list { BookBox }
 import ./report
 import ./sorting
+import ./spines
 
 // Keeps a traveling library's boxes in order. Each command reads a packing list from FILE, or from
 // standard input, with lines such as: J 599.63 M42 v.2 | Author | Title
 type Command =
   | sort(file: cli.FileOrDash?, Sort)  // put each box's books in call number order
   | moves(file: cli.FileOrDash?)       // list the fewest books to move in each box
+  | spines(file: cli.FileOrDash?)      // print a spine label for each book
   | ranges(file: cli.FileOrDash?)      // print a range label for each box
 
 data Sort {
@@ -23,7 +25,7 @@ Sort is cli.Cli { per_box as "--per-box N" }
 
 fn Command.file(self) -> cli.FileOrDash? {
   match self {
-    :sort(file, _) | :moves(file) | :ranges(file) => file
+    :sort(file, _) | :moves(file) | :spines(file) | :ranges(file) => file
   }
 }
 
@@ -31,6 +33,7 @@ fn Command.run(self, list: Str) -> Text {
   match self {
     :sort(_, options) => packing_list.format(options.apply(packing_list.parse(list)))
     :moves(_) => report.moves_for(packing_list.parse(list))
+    :spines(_) => spines.sheet(packing_list.parse(list))
     :ranges(_) => report.ranges_for(packing_list.parse(list))
   }
 }

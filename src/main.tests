@@ -72,6 +72,32 @@ test "moves says where each stray book goes" with scenarios {
   })
 }
 
+test "spines draws each call number as the list spells it" with scenarios {
+  input =
+    "[One]\nJ 599.63 M42 v.2 | Mwangi\n636.29508967 K50\n[Spare]\n[Two]\n" + "910 B3\n".repeat(7)
+  with_tool(() => {
+    expect run_command("spines", input: input) == printed([
+      "One",
+      "+-----------+--------------+",
+      "| J         | 636.29508967 |",
+      "| 599.63    | K50          |",
+      "| M42       |              |",
+      "| v.2       |              |",
+      "+-----------+--------------+",
+      "",
+      "Two",
+      "+-----------+-----------+-----------+-----------+-----------+-----------+",
+      "| 910       | 910       | 910       | 910       | 910       | 910       |",
+      "| B3        | B3        | B3        | B3        | B3        | B3        |",
+      "+-----------+-----------+-----------+-----------+-----------+-----------+",
+      "+-----------+",
+      "| 910       |",
+      "| B3        |",
+      "+-----------+",
+    ])
+  })
+}
+
 test "ranges labels each box that has books" with scenarios {
   input = "[One]\nJ 599.5 K3\n020 A1\n[Spare]\n[Two]\nJ 636 B2\nJ 599.63 M42\n[Three]\nREF 030 W6"
   with_tool(() => {
