@@ -38,6 +38,54 @@ pub fn shortest_above(low: Fraction, high: Fraction) -> Fraction {
   high[..=at]
 }
 
+// A `high` of none stands for one, which is above every fraction.
+pub fn is_below(low: Fraction, high: Fraction?) -> Bool {
+  if high is some(limit) { low < limit } else { true }
+}
+
+// Returns a short fraction about halfway between two others.
+pub fn between(low: Fraction, high: Fraction?) -> Fraction {
+  require is_below(low, high)
+  claim low < result and is_below(result, high)
+
+  var at = 0, ceiling = past_nine
+  if high is some(limit) {
+    at = first_difference(low, limit)
+    ceiling = limit[at]
+  }
+
+  // Keeping a digit that's below the ceiling leaves the next place free to go up to nine.
+  spec parting = at
+  spec first_ceiling = ceiling
+  while ceiling - digit(low.bytes, at) < 2 {
+    invariant at >= parting and ceiling == if at == parting { first_ceiling } else { past_nine }
+
+    at += 1
+    ceiling = past_nine
+  }
+
+  last = (digit(low.bytes, at) + ceiling) / 2
+  prove padded(low.bytes, at) < last < ceiling
+  digits = ending_at(low, at, last)
+  proof is_above(low.bytes, digits.bytes, at)
+  proof if high is some(limit) { is_above(digits.bytes, limit.bytes, parting) }
+  digits
+}
+
+// Returns the first `at` digits of `start`, followed by `last`.
+fn ending_at(start: Fraction, at: Size, last: u8) -> Fraction {
+  require '1' <= last <= '9'
+  claim result.size == at + 1 and result[at] == last
+  claim every before in 0..at { result[before] == padded(start.bytes, before) }
+
+  var digits = ""
+  for before in 0..at { digits.push(digit(start.bytes, before)) }
+  digits.push(last)
+  digits
+}
+
+const past_nine: u8 = '9' + 1
+
 // Returns the first place where the digits differ.
 fn first_difference(low: Fraction, high: Fraction) -> Size {
   require low < high

@@ -1,0 +1,83 @@
+// Chooses new author marks in the gap between two marks that are already on books.
+import ./call_number { Initial, Mark }
+import ./fraction { Fraction }
+
+// The marks of the alphabetical neighbors. At either end of a subject, there's none on that side.
+pub data Gap { low: Mark?, high: Mark? }
+
+pub spec fn is_inside(mark: Mark, gap: Gap) -> Bool {
+  (if gap.low is some(low) { low < mark } else { true })
+    and if gap.high is some(high) { mark < high } else { true }
+}
+
+// True if the gap holds a mark with this initial. A bare letter is never coined, since nothing
+// with that initial could then go before it.
+pub fn Gap.has_room(self, initial: Initial) -> Bool {
+  claim every mark: Mark {
+    if mark.initial == initial and mark.digits != "" and is_inside(mark, self) { result }
+  }
+
+  if @low is some(low) and low.initial > initial { return false }
+  high = @high else return true
+  high > Mark { initial, digits: @low_digits(initial) }
+}
+
+fn Gap.low_digits(self, initial: Initial) -> Fraction {
+  if @low is some(low) and low.initial == initial { low.digits } else { "" }
+}
+
+fn Gap.high_digits(self, initial: Initial) -> Fraction? {
+  if @high is some(high) and high.initial == initial { high.digits } else { none }
+}
+
+// Coins a mark for each of the new titles in one gap. `wanted` has the marks that they'd get on an
+// empty shelf, in the titles' alphabetical order.
+pub fn coin(wanted: [Mark], gap: Gap, taken: Set<Mark>) -> List<Mark> {
+  require every mark in wanted { gap.has_room(mark.initial) }
+  require every at in 1..wanted.size { wanted[at - 1].initial <= wanted[at].initial }
+  claim result.size == wanted.size
+  claim every at, mark in result {
+    mark.initial == wanted[at].initial and is_inside(mark, gap) and not taken.has(mark)
+  }
+
+  claim every at in 1..result.size { result[at - 1] < result[at] }
+
+  if wanted.is_empty() { return [] }
+
+  // Taking the titles from first to last would add a digit for every few of them.
+  middle = wanted.size / 2
+  mark = choose(wanted[middle], gap, taken)
+  before = coin(wanted[..middle], Gap { ..gap, high: mark }, taken)
+  after = coin(wanted[middle + 1..], Gap { ..gap, low: mark }, taken)
+  before + [mark] + after
+}
+
+fn choose(wanted: Mark, gap: Gap, taken: Set<Mark>) -> Mark {
+  require gap.has_room(wanted.initial)
+  claim result.initial == wanted.initial and result.digits != ""
+  claim is_inside(result, gap) and not taken.has(result)
+
+  high = gap.high_digits(wanted.initial)
+  var digits = near(wanted.digits, gap.low_digits(wanted.initial), high)
+  while taken.has(Mark { ..wanted, digits }) { digits = near(wanted.digits, digits, high) }
+  Mark { ..wanted, digits }
+}
+
+const tenths: List<Fraction> = ["1", "2", "3", "4", "5", "6", "7", "8", "9"]
+
+// Returns `wanted` if it's between `low` and `high`. Otherwise this stays in the tenth that's
+// nearest to it, and leaves the rest of the gap for the names that belong there.
+fn near(wanted: Fraction, low: Fraction, high: Fraction?) -> Fraction {
+  require fraction.is_below(low, high)
+  claim low < result and fraction.is_below(result, high)
+
+  if wanted <= low {
+    ceiling = tenths.first_where(tenth => low < tenth and fraction.is_below(tenth, high))
+    fraction.between(low, ceiling else high)
+  } else if fraction.is_below(wanted, high) {
+    wanted
+  } else {
+    floor = tenths.last_where(tenth => low < tenth and fraction.is_below(tenth, high))
+    fraction.between(floor else low, high)
+  }
+}
