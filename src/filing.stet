@@ -1,0 +1,64 @@
+// Puts books in alphabetical order, and gives each the author mark that its name suggests.
+import text_search
+import unicode
+import ./call_number { Initial, Mark }
+
+// Books are in alphabetical order when their names are in order, and two books with the same name
+// are volumes or copies of one title.
+pub type Name {
+  heading: Text,  // the author up to any comma, or the title if there's no author
+  forenames: Text,
+  title: Text,
+  spelling: Text,  // tells apart titles that file alike, such as those on C and on C++
+} where heading.get(0) is some('a'..='z')
+
+Name is Ordered
+
+// Returns none unless the book files under a letter from A to Z, as marks do.
+pub fn name_of(author: Str, title: Str) -> Name? {
+  (surname, forenames) = author.cut(',')
+  title_key = without_article(key(title))
+  heading = if author.is_blank() { title_key } else { key(surname) }
+  if heading.get(0) is not some('a'..='z') { return none }
+
+  Name {
+    heading,
+    forenames: key(forenames else ""),
+    title: title_key,
+    spelling: unicode.name_key(unicode.words(title).join(" ")),
+  }
+}
+
+// These include the letters that romanized Arabic, Amharic and Uzbek names use for a glottal stop.
+const apostrophes: List<Text> = ["'", "‘", "’", "ʻ", "ʼ", "ʾ", "ʿ"]
+
+// Text files word by word, whatever its case, accents and punctuation.
+fn key(text: Str) -> Text {
+  var folded = text_search.fold(text)
+  for apostrophe in apostrophes { folded = folded.replace(apostrophe, "") }
+  words = unicode.split_where(folded, c => c.is_space() or unicode.is_punctuation_or_symbol(c))
+  words.filter(word => not word.is_empty()).join(" ")
+}
+
+fn without_article(title: Str) -> Text {
+  if title.cut(' ') is ("a" | "an" | "the", some(rest)) { rest } else { title }
+}
+
+// The mark that the book would get on an empty shelf, after the Library of Congress's Cutter table.
+// It spreads names over the digits, so that later ones seldom need a long mark.
+pub fn Name.suggested_mark(self) -> Mark {
+  second = @heading.get(1) else ' '
+  var digits = match @heading[0] {
+    'a' | 'e' | 'i' | 'o' | 'u' => digit_for(second, 2, "dlnprsu")
+    's' => digit_for(second, 2, "cehmtuw")
+    else => digit_for(second, 3, "eioruy")
+  }
+
+  if @heading.get(2) is some(third) { digits.add(digit_for(third, 3, "eimptw")) }
+  Mark { initial: Initial(@heading[0].upper_ascii()), digits }
+}
+
+// The digit starts at `least`, and goes up by one at each letter in `steps`.
+fn digit_for(letter: u8, least: Int, steps: Str) -> Text {
+  "{least + steps.bytes.count(step => step <= letter)}"
+}

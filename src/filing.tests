@@ -1,0 +1,48 @@
+fn name(author: Str, title: Str = "") -> Name {
+  name_of(author, title) else panic("it begins with a letter")
+}
+
+test "these books are in alphabetical order" {
+  books = [
+    name("ʿAbdi"),
+    name("Åberg"),
+    name("", "The Camel"),
+    name("Ngũgĩ wa Thiong'o"),
+    name("Ngure"),
+    name("Obama"),
+    name("O’Brien"),
+    name("Smith, Ann"),
+    name("smith, ann", "The Ant"),
+    name("Smith, Ann", "Bees"),
+    name("Smith, Ann", "A Zebra"),
+    name("Smith, Zoe"),
+    name("Smith-Jones, Ann"),
+    name("Smithe"),
+  ]
+  for at in 1..books.size { expect books[at - 1] < books[at] }
+}
+
+test "only case and spacing may differ between two spellings of a title" {
+  expect name("Ngũgĩ, J.", "Weep  Not") == name("NGUGI,J", "weep not")
+  expect name("Ali", "C") != name("Ali", "C++")
+  expect name("Ali", "A Camel") != name("Ali", "The Camel")
+}
+
+test "a book that doesn't file under a letter has no name" {
+  expect name_of(each("", "Толстой", "50 Cent", "?"), "101 Camels") is none
+  expect name_of("", "") is none
+}
+
+test "suggests the marks in the Cutter table's own examples" {
+  authors = ["IBM", "Idaho", "Import", "Sadron", "Shillingburg", "Symposium", "Campbell", "Cyert"]
+  expect authors.map(author => "{name(author).suggested_mark()}").join(" ")
+    == "I26 I33 I47 S23 S55 S96 C36 C94"
+}
+
+test "a short name has a mark too" {
+  expect "{name("X").suggested_mark()} {name("Li").suggested_mark()}" == "X3 L5"
+}
+
+test "any author and title have a mark or no name" (author: Text, title: Text) {
+  if name_of(author, title) is some(found) { expect found.suggested_mark().digits != "" }
+}
