@@ -76,20 +76,29 @@ pub table Mistake | message: Str {
   bad_collection  | "a collection is made of letters, as in J or REF"
   bad_subject     | "expected a subject number with three digits before any point, as in 020 or 599.63"
   bad_mark        | "expected an author mark of a letter and digits, as in M42"
+  no_mark_yet     | "the book has no author mark yet, so run the coin command first"
   bad_volume      | "only a volume, as in v.2, may follow the author mark"
   huge_volume     | "the volume number is too large"
 }
 
+// A call number that may have a ? in place of its mark, as a new title's does.
+pub data Draft { collection: Collection, subject: Subject, mark: Mark?, volume: Volume }
+
 pub fn parse(text: Str) -> CallNumber {
+  Draft { collection, subject, mark, volume } = parse_draft(text)
+  CallNumber { collection, subject, mark: mark else fail Mistake.no_mark_yet, volume }
+}
+
+pub fn parse_draft(text: Str) -> Draft {
   var words = Deque.of(text.words().list())
   has_collection = words.first() is some(first) and first[0].is_letter()
   collection = parse_collection(if has_collection { words.pop_front() else "" } else { "" })
   subject = parse_subject(words.pop_front() else "") else fail Mistake.bad_subject
-  mark = parse_mark(words.pop_front() else "") else fail Mistake.bad_mark
+  mark = parse_mark(words.pop_front() else "")
   volume = if words.pop_front() is some(word) { parse_volume(word) } else { no_volume }
   if not words.is_empty() { fail Mistake.bad_volume }
 
-  CallNumber { collection, subject, mark, volume }
+  Draft { collection, subject, mark, volume }
 }
 
 fn parse_collection(word: Str) -> Collection {
@@ -106,8 +115,11 @@ fn parse_subject(word: Str) -> Subject? {
 }
 
 fn parse_mark(word: Str) -> Mark? {
-  initial = try Initial.of((try word.get(0)).upper_ascii())
-  Mark { initial, digits: try fraction.parse(word[1..]) }
+  if word == "?" { return none }
+
+  first = word.get(0) else fail Mistake.bad_mark
+  initial = Initial.of(first.upper_ascii()) else fail Mistake.bad_mark
+  Mark { initial, digits: fraction.parse(word[1..]) else fail Mistake.bad_mark }
 }
 
 fn parse_volume(word: Str) -> Volume {

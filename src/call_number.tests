@@ -32,6 +32,7 @@ test "says which part is wrong" {
   expect parse(
     "599 M4 {each("2", "v.", "v.-1", "v.+1", "v.1.5", "c.2", "v.1 v.2")}"
   ) fails :bad_volume
+  expect parse("599 ? v.2") fails :no_mark_yet
   expect parse("599 M4 v.9223372036854775808") fails :huge_volume
 }
 

@@ -3,6 +3,7 @@
 import cli
 import io
 import system
+import ./coining
 import ./packing_list { BookBox }
 import ./report
 import ./sorting
@@ -13,6 +14,7 @@ import ./spines
 type Command =
   | sort(file: cli.FileOrDash?, Sort)  // put each box's books in call number order
   | moves(file: cli.FileOrDash?)       // list the fewest books to move in each box
+  | coin(file: cli.FileOrDash?)        // give an author mark to each book that has a ? for one
   | spines(file: cli.FileOrDash?)      // print a spine label for each book
   | ranges(file: cli.FileOrDash?)      // print a range label for each box
 
@@ -25,7 +27,7 @@ Sort is cli.Cli { per_box as "--per-box N" }
 
 fn Command.file(self) -> cli.FileOrDash? {
   match self {
-    :sort(file, _) | :moves(file) | :spines(file) | :ranges(file) => file
+    :sort(file, _) | :moves(file) | :coin(file) | :spines(file) | :ranges(file) => file
   }
 }
 
@@ -33,6 +35,7 @@ fn Command.run(self, list: Str) -> Text {
   match self {
     :sort(_, options) => packing_list.format(options.apply(packing_list.parse(list)))
     :moves(_) => report.moves_for(packing_list.parse(list))
+    :coin(_) => coining.coin(list)
     :spines(_) => spines.sheet(packing_list.parse(list))
     :ranges(_) => report.ranges_for(packing_list.parse(list))
   }

@@ -72,6 +72,22 @@ test "moves says where each stray book goes" with scenarios {
   })
 }
 
+test "coin changes only the ? that stands for a mark" with scenarios {
+  input =
+    "[Box?]\nj 599.630 M420 | Mbiti | Why?\n\nJ 599.63  ? v.2|Muli|Who?\nJ 599.63 M43 | Mwangi"
+  with_tool(() => {
+    expect run_command("coin", input: input) == printed([
+      "[Box?]",
+      "j 599.630 M420 | Mbiti | Why?",
+      "",
+      "J 599.63  M425 v.2|Muli|Who?",
+      "J 599.63 M43 | Mwangi",
+    ])
+    expect run_command(each("sort", "moves", "spines", "ranges"), input: input)
+      == refused("line 4: the book has no author mark yet, so run the coin command first")
+  })
+}
+
 test "spines draws each call number as the list spells it" with scenarios {
   input =
     "[One]\nJ 599.63 M42 v.2 | Mwangi\n636.29508967 K50\n[Spare]\n[Two]\n" + "910 B3\n".repeat(7)

@@ -2,7 +2,7 @@
 //
 //     [Box 1]
 //     J 599.63 M42 v.2 | Mwangi, Grace | Camels of the North
-import ./call_number { CallNumber }
+import ./call_number { CallNumber, Draft }
 
 // `text` is the book's whole line, which is printed again as it was written.
 pub data Book { line_number: Int, text: Text, number: CallNumber }
@@ -36,9 +36,13 @@ pub fn parse(text: Str) -> List<BookBox> {
 
         boxes.push(BookBox { name, books: [] })
       }
-      :book(book) => {
+      :book => {
+        number = call_number.parse(line.cut('|').0) catch mistake {
+          fail Refusal { line_number, reason: mistake.message }
+        }
+
         if boxes.is_empty() { boxes.push(BookBox { name: none, books: [] }) }
-        boxes[boxes.size - 1].books.push(book)
+        boxes[boxes.size - 1].books.push(Book { line_number, text: line, number })
       }
     }
   }
@@ -46,7 +50,33 @@ pub fn parse(text: Str) -> List<BookBox> {
   boxes
 }
 
-type Line = blank | heading(Text) | book(Book)
+// A book's line, which may still need a mark. A missing author or title is empty.
+pub data Entry { line_number: Int, number: Draft, author: Str, title: Str }
+
+// Reads the books of all the boxes together.
+pub fn entries(text: Str) -> List<Entry> {
+  var entries = List<Entry>()
+  for at, line in text.lines() {
+    line_number = at + 1
+    if parse_line(line, line_number) is not :book { continue }
+
+    fields = line.split_n('|', 3)
+    number = call_number.parse_draft(fields[0]) catch mistake {
+      fail Refusal { line_number, reason: mistake.message }
+    }
+
+    entries.push(Entry {
+      line_number,
+      number,
+      author: fields.get(1) else "",
+      title: fields.get(2) else "",
+    })
+  }
+
+  entries
+}
+
+type Line = blank | heading(Text) | book
 
 fn parse_line(line: Str, line_number: Int) -> Line {
   // A stray carriage return would hide the books after it in this one's title.
@@ -60,11 +90,7 @@ fn parse_line(line: Str, line_number: Int) -> Line {
     fail Refusal { line_number, reason: "expected a box's name in brackets, as in [Box 1]" }
   }
 
-  number = call_number.parse(line.cut('|').0) catch mistake {
-    fail Refusal { line_number, reason: mistake.message }
-  }
-
-  :book(Book { line_number, text: line, number })
+  :book
 }
 
 pub fn format(boxes: [BookBox]) -> Text { boxes.map(format_box).join("\n") }
