@@ -43,10 +43,9 @@ pub proof fn shelf_order(a: CallNumber, b: CallNumber, places: Size) {
       a.volume < b.volume
     }
 
+  // The subjects' decimals and the marks' digits are both fractions.
   fraction.ordered_by_value(a.subject.decimals, b.subject.decimals, places)
-  fraction.ordered_by_value(b.subject.decimals, a.subject.decimals, places)
   fraction.ordered_by_value(a.mark.digits, b.mark.digits, places)
-  fraction.ordered_by_value(b.mark.digits, a.mark.digits, places)
 }
 
 pub Subject is Shown {

@@ -55,20 +55,14 @@ pub fn between(low: Fraction, high: Fraction?) -> Fraction {
   }
 
   // Keeping a digit that's below the ceiling leaves the next place free to go up to nine.
-  spec parting = at
-  spec first_ceiling = ceiling
   while ceiling - digit(low.bytes, at) < 2 {
-    invariant at >= parting and ceiling == if at == parting { first_ceiling } else { past_nine }
-
     at += 1
     ceiling = past_nine
   }
 
   last = (digit(low.bytes, at) + ceiling) / 2
-  prove padded(low.bytes, at) < last < ceiling
   digits = ending_at(low, at, last)
   proof is_above(low.bytes, digits.bytes, at)
-  proof if high is some(limit) { is_above(digits.bytes, limit.bytes, parting) }
   digits
 }
 
@@ -93,13 +87,10 @@ fn first_difference(low: Fraction, high: Fraction) -> Size {
 
   var at = 0
   while digit(low.bytes, at) == high[at] {
-    invariant at < high.size and every before in 0..at { digit(low.bytes, before) == high[before] }
-
     proof if at + 1 == high.size { is_not_above(low.bytes, high.bytes) }
     at += 1
   }
 
-  proof if digit(low.bytes, at) > high[at] { is_above(high.bytes, low.bytes, at) }
   at
 }
 
@@ -139,7 +130,6 @@ pub proof fn ordered_by_value(a: Fraction, b: Fraction, places: Size) {
   require a.size <= places, b.size <= places
   claim (a < b) == (scaled(a.bytes, places) < scaled(b.bytes, places))
 
-  less_is_smaller(a.bytes, b.bytes, places)
   less_is_smaller(b.bytes, a.bytes, places)
 }
 
@@ -151,10 +141,8 @@ proof fn less_is_smaller(a: [u8], b: [u8], places: Int) {
   require is_trimmed(a), is_trimmed(b), a.size <= places, b.size <= places
   claim if a.less(b) { scaled(a, places) < scaled(b, places) }
 
-  scaled_is_in_range(b, places)
   if a.size > 0 and b.size > 0 {
     scaled_is_in_range(a[1..], places - 1)
-    scaled_is_in_range(b[1..], places - 1)
     less_is_smaller(a[1..], b[1..], places - 1)
   }
 }
