@@ -18,3 +18,34 @@
 5. Coining a mark never renumbers a book.
 6. Each distinct call number fits exactly one box label, and each book fits its own box's.
 7. A box label can't be cut shorter and still tell its box from the one before.
+
+## Other rules that a user would notice
+Call numbers and lists:
+- Case and zeros that add no value don't count: `j 599.630 m420 v.02` is `J 599.63 M42 v.2`. Sorted
+  lists, moves and spines keep the list's own spelling.
+- Books with no collection come first, and then the collections alphabetically. A book with no volume
+  comes before the volumes that share its mark.
+- Books with the same call number are copies. Sorting keeps their order, and any order of them is right.
+- A list is UTF-8, with no control characters but tabs. No two boxes may have the same name. Books
+  above the first heading are in an unnamed box.
+- A command stops at one mistake, and then prints nothing but the message.
+
+Boxes:
+- `sort --per-box` names its boxes Box 1, Box 2 and so on. It closes a box early to keep copies
+  together, and refuses a call number with more copies than a box holds.
+- `ranges` takes the boxes in the order listed, and refuses any that overlap or share a call number.
+  An empty box gets no range.
+
+Marks:
+- A title's neighbors are the books with the same collection and subject number, in any box.
+- Books file by the author up to any comma, then the rest of the author, then the title. A book with
+  no author files under its title. Filing goes word by word, and ignores case, accents, punctuation
+  and a title's opening "A", "An" or "The".
+- A new book with the same author and title as another is a volume or a copy, and shares its mark,
+  or the lowest if the title has several. Here only the title's case and spacing may differ.
+- A new book needs a title, and has to file under a letter from A to Z. A marked book that doesn't
+  file under one is nobody's neighbor, but its mark is never given out.
+- A new mark begins with the letter that the book files under. If its neighbors leave no room for
+  such a mark, the list is refused, and the message names them.
+- A new mark follows a simplified Library of Congress Cutter table if that fits, and otherwise stays
+  close to it.
