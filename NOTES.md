@@ -3,9 +3,9 @@
 ## Open questions about the spec
 - **Must a subject number have three digits before its point?** We assume Dewey's three. `92` is
   refused, since it might mean 092 or 920.
-- **May a collection or a subject's three digits be cut short on a box label?** We assume not.
-  `J 6` would be shorter than `J 612`, but a packer could read it as 006. A label is the shortest
-  beginning of a box's first call number that keeps those two parts whole.
+- **May a collection, a subject's three digits or a volume be cut short on a box label?** We assume
+  not. `J 6` would be shorter than `J 612`, but a packer could read it as 006. A label is the
+  shortest beginning of a box's first call number that keeps those three parts whole.
 - **Do an author's titles share one mark?** We assume that each title gets its own. So a new title
   that belongs between two books with the same mark is refused, and the librarian writes its mark.
 

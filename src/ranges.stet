@@ -26,6 +26,17 @@ pub fn labels(boxes: [BookBox]) -> List<Label> {
     every number: CallNumber { result.count(label => fits(number, label)) == 1 }
   }
 
+  // A label has no limits but the shortest boundaries between its box and the boxes beside it.
+  claim if succeeds {
+    every at, label in result {
+      (if label.start is some(start) {
+        at > 0 and is_shortest(start, boxes[at - 1], boxes[at])
+      } else {
+        at == 0
+      }) and label.end == result.get(at + 1)?.start
+    }
+  }
+
   var labels = List<Label>(), start: CallNumber? = none
   for at, box in boxes {
     invariant labels.size == at and (start is none) == (at == 0 or at == boxes.size)
@@ -46,6 +57,15 @@ pub fn labels(boxes: [BookBox]) -> List<Label> {
         == if at > 0 and fits(number, Label { start: none, end: start }) { 1 } else { 0 }
     }
 
+    invariant if start is some(least) { is_shortest(least, boxes[at - 1], boxes[at]) }
+    invariant every before, label in labels {
+      (if label.start is some(least) {
+        before > 0 and is_shortest(least, boxes[before - 1], boxes[before])
+      } else {
+        before == 0
+      }) and label.end == if before + 1 < at { labels[before + 1].start } else { start }
+    }
+
     end: CallNumber? = if boxes.get(at + 1) is some(next) { divide(box, next) } else { none }
     labels.push(Label { start, end })
     start = end
@@ -60,6 +80,20 @@ pub spec fn comes_before(left: BookBox, right: BookBox) -> Bool {
   }
 }
 
+// True if `boundary` is a beginning of the first call number in `right`, and cutting it any shorter
+// would no longer keep out every book in `left`.
+pub spec fn is_shortest(boundary: CallNumber, left: BookBox, right: BookBox) -> Bool {
+  (any first in right.books {
+    begins_with(first.number, boundary)
+      and every book in right.books { first.number <= book.number }
+  })
+    and every cut: CallNumber {
+      if begins_with(boundary, cut) and cut != boundary {
+        any book in left.books { cut <= book.number }
+      }
+    }
+}
+
 fn divide(left: BookBox, right: BookBox) -> CallNumber {
   require left.books.size > 0, right.books.size > 0
   claim succeeds == comes_before(left, right)
@@ -67,6 +101,8 @@ fn divide(left: BookBox, right: BookBox) -> CallNumber {
     (every book in left.books { book.number < result })
       and every book in right.books { result <= book.number }
   }
+
+  claim if succeeds { is_shortest(result, left, right) }
 
   last = left.books.max_by(book => book.number) else panic("empty boxes get no label")
   first = right.books.min_by(book => book.number) else panic("empty boxes get no label")
@@ -147,4 +183,15 @@ fn boundary_text(boundary: CallNumber) -> Text {
   }
 
   parts.join(" ")
+}
+
+// A printed boundary is how the call number that it was cut from begins, and all that it leaves off
+// the boundary is a least mark and a least subject.
+pub proof fn prints_a_beginning(whole: CallNumber, part: CallNumber) {
+  require begins_with(whole, part)
+  claim whole.text().starts_with(boundary_text(part))
+  claim part.text() == boundary_text(part)
+    or part.text() == boundary_text(part) + " A"
+    or part.text() == boundary_text(part) + " 000 A"
+    or part.text() == "000 A"
 }

@@ -20,15 +20,36 @@ fn moves_for_box(box: BookBox) -> Text {
 
 // An empty box gets no range, so that its neighbors' labels still meet.
 pub fn ranges_for(boxes: [BookBox]) -> Text {
-  var labels = Deque.of(ranges.labels(boxes.filter(box => not box.books.is_empty()))), text = ""
-  for box in boxes {
+  spec filled = boxes.filter(box => box.books.size > 0)
+  claim succeeds == (ranges.labels(filled) succeeds)
+  claim if succeeds { result == range_lines(boxes, ranges.labels(filled)) }
+
+  labels = ranges.labels(boxes.filter(box => not box.books.is_empty()))
+  var text = "", used = 0
+  for at, box in boxes {
+    invariant used == boxes[..at].count(box => box.books.size > 0)
+    invariant text == range_lines(boxes[..at], labels)
+
     if box.books.is_empty() {
       text.add("{box.title()}: empty\n")
     } else {
-      label = labels.pop_front() else panic("each box with books has a label")
-      text.add("{box.title()}: {label}\n")
+      text.add("{box.title()}: {labels[used]}\n")
+      used += 1
     }
   }
 
   text
+}
+
+// A line for each box, where the nth box that has books gets the nth label.
+spec fn range_lines(boxes: [BookBox], labels: [ranges.Label]) -> [u8] {
+  box = boxes.last() else return []
+  earlier = boxes[..boxes.size - 1]
+  label = labels.get(earlier.count(other => other.books.size > 0))
+  range_lines(earlier, labels)
+    + if box.books.size > 0 and label is some(own) {
+      "{box.title()}: {own}\n"
+    } else {
+      "{box.title()}: empty\n"
+    }
 }
