@@ -1,5 +1,7 @@
 // Finds the fewest books to move in a misordered box. The books that stay have to be in order
 // already, so the best plan leaves as many of those as it can, and moves each other book once.
+part proofs/moves
+
 import ./call_number { CallNumber }
 
 // Take out `book`, and put it right after the book `after`, or first in the box if that's none.
@@ -8,14 +10,75 @@ pub data Move { book: Int, after: Int? }
 
 // The moves have to be made in this order, since a book may go after one that has just been moved.
 pub fn plan(numbers: [CallNumber]) -> List<Move> {
-  staying = Set.of(most_in_order(numbers))
+  claim puts_in_order(numbers, result)
+  claim every other: List<Move> {
+    if puts_in_order(numbers, other) { result.size <= other.size }
+  }
+
+  // Each move can be made, so none is one that `moved` ignores.
+  claim every move in result { is_possible(move, numbers.size) }
+
+  longest = most_in_order(numbers)
+  staying = Set.of(longest)
+  order = numbers.sorted_indexes((a, b) => a < b)
+  proof staying_is_settled(numbers, longest)
+
   var moves = List<Move>(), after: Int? = none
-  for book in numbers.sorted_indexes((a, b) => a < b) {
-    if not staying.has(book) { moves.push(Move { book, after }) }
+  for at, book in order {
+    invariant after == order.get(at - 1)
+    invariant every move in moves { is_possible(move, numbers.size) }
+    invariant moves.size == order[..at].count(book => not longest.has(book))
+    invariant are_settled(numbers, rearranged(numbers.size, moves), longest + order[..at])
+
+    if not staying.has(book) {
+      proof move_settles(numbers, rearranged(numbers.size, moves), longest, order, at)
+      moves.push(Move { book, after })
+    }
+
     after = book
   }
 
+  proof all_settled(numbers, moves, longest + order)
+  proof the_rest_move(numbers, longest, order)
+  prove every other: List<Move> {
+    if puts_in_order(numbers, other) { moves.size <= other.size }
+  } by {
+    unmoved_can_stay(numbers, other)
+  }
+
   moves
+}
+
+pub spec fn is_possible(move: Move, size: Int) -> Bool {
+  0 <= move.book < size
+    and if move.after is some(after) { 0 <= after < size and after != move.book }
+}
+
+// The box after one move. Each book is given as its position in the box as it was listed.
+pub spec fn moved(box: [Int], move: Move) -> [Int] {
+  claim is_permutation(result, box) and result.size == box.size
+
+  from = box.find_where(book => book == move.book) else return box
+  rest = box.without(from)
+  after = move.after else return [move.book] + rest
+  at = rest.find_where(book => book == after) else return box
+  rest[..at + 1] + [move.book] + rest[at + 1..]
+}
+
+// A box of `size` books after all these moves.
+pub spec fn rearranged(size: Int, moves: [Move]) -> [Int] {
+  claim is_permutation(result, range_list(0, size))
+  claim every book in result { 0 <= book < size }
+
+  last = moves.last() else return range_list(0, size)
+  moved(rearranged(size, moves[..moves.size - 1]), last)
+}
+
+pub spec fn puts_in_order(numbers: [CallNumber], moves: [Move]) -> Bool {
+  box = rearranged(numbers.size, moves)
+  every right in 0..box.size {
+    every left in 0..right { numbers[box[left]] <= numbers[box[right]] }
+  }
 }
 
 // True if the books at these positions can all stay where they are.

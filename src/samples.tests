@@ -1,0 +1,56 @@
+// Generated packing lists, for tests that follow a command from its input to its output. The tests
+// judge order by a book's rank, so they don't rely on the program to read or compare call numbers.
+
+// These are in shelf order, and the two spellings on a line are copies.
+const spellings: List<(Text, Text)> = [
+  ("910 B3", "910.0 b30"),
+  ("J 599.05 M5", " J\t599.050 M5"),
+  ("J 599.6 M419", "j 599.6 m419"),
+  ("J 599.6 M42", "J 599.60 M420"),
+  ("J 599.6 M42 v.2", "J 599.6 M42 V.02"),
+  ("J 599.6 M42 v.10", "J  599.6  M42  v.10 "),
+]
+
+pub type Rank = Int where 0 <= it < 6
+pub data Sample { rank: Rank, is_respelled: Bool, has_title: Bool, follows_blank: Bool }
+
+pub data ListedBook { rank: Int, line_number: Int, text: Text }
+pub data ListedBox { name: Text?, books: List<ListedBook> }
+pub data Listing { text: Text, boxes: List<ListedBox> }
+
+// The `loose` books come before the first heading.
+pub fn listing(loose: [Sample], boxes: [List<Sample>], line_end: Str = "\n") -> Listing {
+  var lines = List<Text>(), listed = List<ListedBox>()
+  if not loose.is_empty() {
+    listed.push(ListedBox { name: none, books: add_books(edit lines, loose) })
+  }
+
+  for at, samples in boxes {
+    // The names run backward, so that a command which sorted them would be noticed.
+    name = "Crate {boxes.size - at}"
+    lines.push("[{name}]")
+    listed.push(ListedBox { name, books: add_books(edit lines, samples) })
+  }
+
+  Listing { text: lines.join(line_end), boxes: listed }
+}
+
+// A book with no title may have the very same line as another.
+fn add_books(edit lines: List<Text>, samples: [Sample]) -> List<ListedBook> {
+  var books = List<ListedBook>()
+  for sample in samples {
+    if sample.follows_blank { lines.push(" ") }
+    (plain, respelled) = spellings[sample.rank]
+    number = if sample.is_respelled { respelled } else { plain }
+    text = if sample.has_title {
+      "{number}| Ngũgĩ | [Why?] | {lines.size * 7 % 10} "
+    } else {
+      number
+    }
+
+    lines.push(text)
+    books.push(ListedBook { rank: sample.rank, line_number: lines.size, text })
+  }
+
+  books
+}
