@@ -1,0 +1,31 @@
+// Why new boxes never part copies, and are only refused if they'd have to.
+part of sorting
+
+spec fn is_sorted(books: [Book]) -> Bool { books.sorted((a, b) => a.number < b.number) }
+
+// True if a box can end here without parting copies.
+spec fn is_break(books: [Book], at: Int) -> Bool {
+  0 <= at <= books.size and every left in 0..at {
+    every right in at..books.size { books[left].number < books[right].number }
+  }
+}
+
+proof fn sorting_keeps_counts(a: [Book], b: [Book], capacity: Int) {
+  require is_permutation(a, b)
+  claim (every book in a { copies(a, book.number) <= capacity })
+    == every book in b { copies(b, book.number) <= capacity }
+}
+
+proof fn counts_from(books: [Book], start: Int, number: CallNumber) {
+  require 0 <= start <= books.size
+  claim copies(books[start..], number) <= copies(books, number)
+}
+
+proof fn few_copies(books: [Book], start: Int, end: Int) {
+  require start <= end, is_break(books, start), is_break(books[start..], end - start)
+  claim is_break(books, end)
+  claim every at in start..end { copies(books, books[at].number) <= end - start } by {
+    prove copies(books[..start], books[at].number) == 0
+    prove copies(books[end..], books[at].number) == 0
+  }
+}
