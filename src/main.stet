@@ -4,7 +4,7 @@ import cli
 import io
 import system
 import ./coining
-import ./packing_list { BookBox }
+import ./packing_list
 import ./report
 import ./sorting
 import ./spines
@@ -33,19 +33,11 @@ fn Command.file(self) -> cli.FileOrDash? {
 
 fn Command.run(self, list: Str) -> Text {
   match self {
-    :sort(_, options) => packing_list.format(options.apply(packing_list.parse(list)))
+    :sort(_, options) => sorting.sort_list(list, options.per_box)
     :moves(_) => report.moves_for(packing_list.parse(list))
     :coin(_) => coining.coin(list)
     :spines(_) => spines.sheet(packing_list.parse(list))
     :ranges(_) => report.ranges_for(packing_list.parse(list))
-  }
-}
-
-fn Sort.apply(self, boxes: [BookBox]) -> List<BookBox> {
-  if @per_box is some(capacity) {
-    sorting.repack(boxes, capacity)
-  } else {
-    sorting.sort_each(boxes)
   }
 }
 

@@ -2,6 +2,8 @@
 //
 //     [Box 1]
 //     J 599.63 M42 v.2 | Mwangi, Grace | Camels of the North
+part proofs/packing_list
+
 import ./call_number { CallNumber, Draft }
 
 // `text` is the book's whole line, which is printed again as it was written.
@@ -23,9 +25,38 @@ pub fn BookBox.title(self) -> Text { @name else "Unnamed box" }
 // Why a command can't do its job with this list, and the line to look at.
 pub data Refusal { line_number: Int, reason: Text }
 
+pub spec fn all_books(boxes: [BookBox]) -> [Book] { boxes.flat_map(box => box.books) }
+
+// Every line is a book's unless it's blank or a heading.
+pub spec fn is_book_line(line: [u8]) -> Bool {
+  (any char in utf8_chars(line) { not is_blank_char(char) }) and not line.trim().starts_with("[")
+}
+
+// True if each book and each name would be printed as one line, and be taken for what it is.
+pub spec fn is_printable(box: BookBox) -> Bool {
+  (if box.name is some(name) { not name.has('\n') })
+    and every book in box.books { is_book_line(book.text) and not book.text.has('\n') }
+}
+
 pub fn parse(text: Str) -> List<BookBox> {
+  claim if succeeds {
+    all_books(result).map(book => book.text) == text.lines().filter(line => is_book_line(line))
+  }
+
+  claim if succeeds {
+    every box in result {
+      is_printable(box) and every book in box.books { is_read_from(book, text.lines()) }
+    }
+  }
+
   var boxes = List<BookBox>(), names = Set<Text>()
   for at, line in text.lines() {
+    invariant all_books(boxes).map(book => book.text)
+      == text.lines()[..at].filter(done => is_book_line(done))
+    invariant every box in boxes {
+      is_printable(box) and every book in box.books { is_read_from(book, text.lines()) }
+    }
+
     line_number = at + 1
     match parse_line(line, line_number) {
       :blank => {}
@@ -48,6 +79,13 @@ pub fn parse(text: Str) -> List<BookBox> {
   }
 
   boxes
+}
+
+// True if the book has the line that it names, and the call number that's written there.
+pub spec fn is_read_from(book: Book, lines: [Str]) -> Bool {
+  lines.get(book.line_number - 1) == book.text
+    and call_number.parse(book.text.cut('|').0) returns number
+    and number == book.number
 }
 
 // A book's line, which may still need a mark. A missing author or title is empty.
@@ -79,6 +117,9 @@ pub fn entries(text: Str) -> List<Entry> {
 type Line = blank | heading(Text) | book
 
 fn parse_line(line: Str, line_number: Int) -> Line {
+  claim if succeeds { (result is :book) == is_book_line(line) }
+  claim if succeeds and result is :heading(name) and not line.has('\n') { not name.has('\n') }
+
   // A stray carriage return would hide the books after it in this one's title.
   if line.split('\t').any(part => part.has_controls()) {
     fail Refusal { line_number, reason: "the line has a control character in it" }
@@ -93,10 +134,31 @@ fn parse_line(line: Str, line_number: Int) -> Line {
   :book
 }
 
-pub fn format(boxes: [BookBox]) -> Text { boxes.map(format_box).join("\n") }
+pub fn format(boxes: [BookBox]) -> Text {
+  claim if every box in boxes { is_printable(box) } {
+    book_lines(result) == all_books(boxes).map(book => book.text)
+  }
+
+  texts = boxes.map(format_box)
+  proof if every box in boxes { is_printable(box) } { joins_boxes(texts, boxes) }
+  texts.join("\n")
+}
 
 fn format_box(box: BookBox) -> Text {
+  claim if is_printable(box) { book_lines(result) == box.books.map(book => book.text) }
+
   var text = if box.name is some(name) { "[{name}]\n" } else { "" }
-  for book in box.books { text.add("{book.text}\n") }
+  for at, book in box.books {
+    invariant text == "" or text.ends_with("\n")
+    invariant if is_printable(box) { book_lines(text) == box.books[..at].map(done => done.text) }
+
+    proof adds_line(text, book.text)
+    text.add("{book.text}\n")
+  }
+
   text
+}
+
+pub spec fn book_lines(output: [u8]) -> [[u8]] {
+  output.parts('\n').filter(line => is_book_line(line))
 }

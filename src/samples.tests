@@ -11,7 +11,8 @@ const spellings: List<(Text, Text)> = [
   ("J 599.6 M42 v.10", "J  599.6  M42  v.10 "),
 ]
 
-pub type Rank = Int where 0 <= it < 6
+pub const ranks = 6
+pub type Rank = Int where 0 <= it < ranks
 pub data Sample { rank: Rank, is_respelled: Bool, has_title: Bool, follows_blank: Bool }
 
 pub data ListedBook { rank: Int, line_number: Int, text: Text }

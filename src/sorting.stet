@@ -2,8 +2,30 @@
 part proofs/sorting
 
 import ./call_number { CallNumber }
-import ./packing_list { Book, BookBox, Refusal }
+import ./packing_list { Book, BookBox, Refusal, all_books, book_lines, is_book_line, is_printable }
 import ./ranges
+
+// Returns the list with each box in order, or with all its books in new boxes of at most `per_box`.
+pub fn sort_list(list: Str, per_box: Capacity?) -> Text {
+  // The books' lines that go out are the ones that came in, each just as many times.
+  claim if succeeds {
+    is_permutation(book_lines(result), list.lines().filter(line => is_book_line(line)))
+  }
+
+  boxes = packing_list.parse(list)
+  sorted = if per_box is some(capacity) { repack(boxes, capacity) } else { sort_each(boxes) }
+  proof permutation_map(all_books(sorted), all_books(boxes), book => book.text)
+  prove every box in sorted { is_printable(box) }
+  prove is_permutation(all_books(sorted), all_books(boxes))
+  prove is_permutation(
+    all_books(sorted).map(book => book.text),
+    all_books(boxes).map(book => book.text),
+  )
+  output = packing_list.format(sorted)
+  prove book_lines(output) == all_books(sorted).map(book => book.text)
+  prove is_permutation(book_lines(output), all_books(boxes).map(book => book.text))
+  output
+}
 
 // Each book stays in its box, and copies of a call number keep the order that they had.
 pub fn sort_each(boxes: [BookBox]) -> List<BookBox> {
@@ -14,8 +36,16 @@ pub fn sort_each(boxes: [BookBox]) -> List<BookBox> {
 
   claim every box in result { is_in_shelf_order(box.books) }
   claim every at, box in result { keeps_copies_in_order(box.books, boxes[at].books) }
+  claim is_permutation(all_books(result), all_books(boxes))
+  claim if every box in boxes { is_printable(box) } {
+    every box in result { is_printable(box) }
+  }
 
-  boxes.map(box => BookBox { name: box.name, books: box.books.sorted_by(book => book.number) })
+  sorted =
+    boxes.map(box => BookBox { name: box.name, books: box.books.sorted_by(book => book.number) })
+  proof same_books(sorted, boxes)
+  proof if every box in boxes { is_printable(box) } { stays_printable(sorted, boxes) }
+  sorted
 }
 
 pub type Capacity = Int where it >= 1, "must be at least 1"
@@ -34,6 +64,10 @@ pub fn repack(boxes: [BookBox], capacity: Capacity) -> List<BookBox> {
   claim if succeeds { keeps_copies_in_order(all_books(result), all_books(boxes)) }
   claim if succeeds {
     every at in 1..result.size { ranges.comes_before(result[at - 1], result[at]) }
+  }
+
+  claim if succeeds and (every box in boxes { is_printable(box) }) {
+    every box in result { is_printable(box) }
   }
 
   claim succeeds
@@ -62,6 +96,7 @@ pub fn repack(boxes: [BookBox], capacity: Capacity) -> List<BookBox> {
   }
 
   proof sorting_keeps_counts(books, all_books(boxes), capacity)
+  proof if every box in boxes { is_printable(box) } { stays_printable(packed, boxes) }
   packed
 }
 
@@ -92,8 +127,6 @@ fn boxful(books: [Book], capacity: Capacity) -> Size {
 
   count
 }
-
-pub spec fn all_books(boxes: [BookBox]) -> [Book] { boxes.flat_map(box => box.books) }
 
 pub spec fn is_in_shelf_order(books: [Book]) -> Bool {
   every at in 1..books.size { books[at - 1].number <= books[at].number }

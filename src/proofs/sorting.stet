@@ -29,3 +29,23 @@ proof fn few_copies(books: [Book], start: Int, end: Int) {
     prove copies(books[end..], books[at].number) == 0
   }
 }
+
+proof fn same_books(a: [BookBox], b: [BookBox]) {
+  require a.size == b.size, every at, box in a { is_permutation(box.books, b[at].books) }
+  claim is_permutation(all_books(a), all_books(b))
+
+  if a.size > 0 { same_books(a[..a.size - 1], b[..b.size - 1]) }
+}
+
+proof fn stays_printable(sorted: [BookBox], listed: [BookBox]) {
+  require is_permutation(all_books(sorted), all_books(listed))
+  require every box in listed { is_printable(box) }
+  require every box in sorted {
+    if box.name is some(name) { not name.has('\n') }
+  }
+
+  claim every box in sorted { is_printable(box) }
+
+  prove every book in all_books(listed) { is_book_line(book.text) and not book.text.has('\n') }
+  prove every book in all_books(sorted) { is_book_line(book.text) and not book.text.has('\n') }
+}
