@@ -89,6 +89,8 @@ pub fn parse(text: Str) -> CallNumber {
 }
 
 pub fn parse_draft(text: Str) -> Draft {
+  claim if succeeds and result.mark is none { text.has('?') }
+
   var words = Deque.of(text.words().list())
   has_collection = words.first() is some(first) and first[0].is_letter()
   collection = parse_collection(if has_collection { words.pop_front() else "" } else { "" })

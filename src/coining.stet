@@ -1,6 +1,8 @@
 // Gives an author mark to each new title in a packing list, where a ? stands in for its mark. A
 // title's neighbors are the books in its collection and subject, whichever boxes they're in.
-import ./call_number { Mark }
+part proofs/coining
+
+import ./call_number { Mark, Subject }
 import ./filing { Name }
 import ./marks { Gap }
 import ./packing_list { Entry, Refusal }
@@ -14,21 +16,65 @@ NewTitle is Ordered
 
 // Returns the list with a mark in place of each ?.
 pub fn coin(list: Str) -> Text {
-  subjects =
-    packing_list.entries(list).group_by(entry => (entry.number.collection, entry.number.subject))
-  var marks_by_line = Map<Int, Mark>()
-  for _, entries in subjects {
-    if entries.all(entry => entry.number.mark is not none) { continue }
-    for (line_number, mark) in coin_in_subject(entries) { marks_by_line[line_number] = mark }
+  // Every line is printed, in its place, with no change but the mark that was coined for it.
+  spec lines = list.lines()
+  claim if succeeds {
+    marks_by_line = new_marks(packing_list.entries(list))
+    printed = result.parts('\n')
+    printed.size == lines.size + 1
+      and printed[lines.size] == ""
+      and every at, line in lines { printed[at] == with_mark(line, marks_by_line.get(at + 1)) }
+  }
+
+  // No book that has a mark is renumbered, no heading changes, and no new book is missed.
+  claim if succeeds {
+    every at, line in lines { (result.parts('\n')[at] != line) == needs_mark(line) }
+  }
+
+  entries = packing_list.entries(list)
+  marks_by_line = new_marks(entries)
+  prove every at, line in lines { marks_by_line.has(at + 1) == needs_mark(line) } by {
+    finds_new_book(entries, lines, at)
+  }
+
+  prove every at, line in lines {
+    (with_mark(line, marks_by_line.get(at + 1)) != line) == needs_mark(line)
   }
 
   var text = ""
-  for at, line in list.lines() { text.add("{filled_in(line, marks_by_line.get(at + 1))}\n") }
+  for at, line in list.lines() {
+    invariant text.parts('\n').size == at + 1 and text.parts('\n')[at] == ""
+    invariant every done in 0..at {
+      text.parts('\n')[done] == with_mark(lines[done], marks_by_line.get(done + 1))
+    }
+
+    invariant text == "" or text.ends_with("\n")
+
+    filled = filled_in(line, marks_by_line.get(at + 1))
+    proof adds_part(text, filled)
+    text.add("{filled}\n")
+  }
+
   text
 }
 
+pub spec fn needs_mark(line: Str) -> Bool {
+  packing_list.is_book_line(line)
+    and packing_list.draft_on(line) is some(number)
+    and number.mark is none
+}
+
+// The line with this mark, if any, in place of the first ? in its call number.
+pub spec fn with_mark(line: [u8], mark: Mark?) -> [u8] {
+  new = mark else return line
+  (before, some(after)) = line.cut('?') else return line
+  if before.has('|') { line } else { before + [new.initial] + new.digits + after }
+}
+
 fn filled_in(line: Str, mark: Mark?) -> Text {
+  claim result == with_mark(line, mark)
   claim if not line.cut('|').0.has('?') { result == line }
+  claim if not line.has('\n') { not result.has('\n') }
 
   if mark is some(new) and line.cut('|').0.find('?') is some(at) {
     "{line[..at]}{new}{line[at + 1..]}"
@@ -37,10 +83,88 @@ fn filled_in(line: Str, mark: Mark?) -> Text {
   }
 }
 
-// Returns the line number and the mark of each entry that had none.
-fn coin_in_subject(entries: [Entry]) -> List<(Int, Mark)> {
+// Returns the mark for each entry that has none, by its line number.
+fn new_marks(entries: [Entry]) -> Map<Int, Mark> {
+  claim if succeeds {
+    every line_number: Int {
+      result.has(line_number) == has_new_book(entries, line_number)
+    }
+  }
+
+  subjects = entries.group_by(entry => subject_of(entry))
+  var marks_by_line = Map<Int, Mark>()
+  for _, books in subjects {
+    invariant every line_number, _ in marks_by_line { has_new_book(entries, line_number) }
+    invariant every entry in entries {
+      if entry.number.mark is none and not _rest.has(subject_of(entry)) {
+        marks_by_line.has(entry.line_number)
+      }
+    }
+
+    if books.all(entry => entry.number.mark is not none) { continue }
+    coin_in_subject(books, edit marks_by_line)
+  }
+
+  marks_by_line
+}
+
+fn subject_of(entry: Entry) -> (Text, Subject) { (entry.number.collection, entry.number.subject) }
+
+spec fn has_new_book(entries: [Entry], line_number: Int) -> Bool {
+  any entry in entries {
+    entry.line_number == line_number and entry.number.mark is none
+  }
+}
+
+// Adds a mark for the line of each entry that has none.
+fn coin_in_subject(entries: [Entry], edit marks_by_line: Map<Int, Mark>) {
+  claim if succeeds {
+    every line_number: Int {
+      if has_new_book(entries, line_number) {
+        marks_by_line.has(line_number)
+      } else {
+        marks_by_line.get(line_number) == (old marks_by_line).get(line_number)
+      }
+    }
+  }
+
+  new_titles = new_titles_in(entries)
+  marks_by_name = marks_for_titles(new_titles, entries)
+  for at, title in new_titles {
+    invariant every done in 0..at { marks_by_line.has(new_titles[done].line_number) }
+    invariant every line_number: Int {
+      has_new_book(entries, line_number)
+        or marks_by_line.get(line_number) == (old marks_by_line).get(line_number)
+    }
+
+    marks_by_line[title.line_number] = marks_by_name[title.name]
+  }
+}
+
+fn new_titles_in(entries: [Entry]) -> List<NewTitle> {
+  claim if succeeds {
+    every title in result { has_new_book(entries, title.line_number) }
+  }
+
+  claim if succeeds {
+    every entry in entries {
+      if entry.number.mark is none {
+        any title in result { title.line_number == entry.line_number }
+      }
+    }
+  }
+
+  var titles = List<NewTitle>()
+  for entry in entries {
+    if entry.number.mark is none { titles.push(new_title(entry)) }
+  }
+
+  titles
+}
+
+// Returns a mark for each of these titles' names. `entries` has all the books in their subject.
+fn marks_for_titles(new_titles: [NewTitle], entries: [Entry]) -> Map<Name, Mark> {
   shelf = entries.filter_map(shelved).sorted()
-  new_titles = entries.filter(entry => entry.number.mark is none).map(new_title)
 
   // A book with no name is nobody's neighbor, but its mark is taken all the same.
   var taken = Set.of(entries.filter_map(entry => entry.number.mark))
@@ -58,7 +182,7 @@ fn coin_in_subject(entries: [Entry]) -> List<(Int, Mark)> {
     }
   }
 
-  new_titles.map(title => (title.line_number, marks_by_name[title.name]))
+  marks_by_name
 }
 
 fn shelved(entry: Entry) -> Shelved? {
@@ -68,6 +192,8 @@ fn shelved(entry: Entry) -> Shelved? {
 }
 
 fn new_title(entry: Entry) -> NewTitle {
+  claim if succeeds { result.line_number == entry.line_number }
+
   line_number = entry.line_number
   if entry.title.is_blank() {
     fail Refusal {

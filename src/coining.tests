@@ -49,6 +49,14 @@ test "a new book needs a title and a letter to file under" {
   ) fails Refusal { line_number: 1, .. }
 }
 
+test "a new book keeps the rest of its call number" (number: call_number.CallNumber) {
+  volume = if number.volume == call_number.no_volume { "" } else { "v.{number.volume}" }
+  coined = coin("{number.collection} {number.subject} ? {volume}| Muli? | Lions?")
+  expect call_number.parse(coined.cut('|').0)
+    == call_number.CallNumber { ..number, mark: Mark { initial: 'M', digits: "85" } }
+  expect coined.cut('|').1 == " Muli? | Lions?\n"
+}
+
 // Both lists are in alphabetical order. The Cutter table puts Mazrui after Mbiti.
 const authors: List<Text> = ["Lee", "Mazrui", "Mbiti", "Muli, Ann", "Muli, Zoe", "Ngugi"]
 const titles: List<Text> = ["Ants", "The Camel", "Zebras"]

@@ -93,8 +93,13 @@ pub data Entry { line_number: Int, number: Draft, author: Str, title: Str }
 
 // Reads the books of all the boxes together.
 pub fn entries(text: Str) -> List<Entry> {
+  spec lines = text.lines()
+  claim if succeeds { are_entries_for(result, lines, lines.size) }
+
   var entries = List<Entry>()
   for at, line in text.lines() {
+    invariant are_entries_for(entries, lines, at)
+
     line_number = at + 1
     if parse_line(line, line_number) is not :book { continue }
 
@@ -112,6 +117,34 @@ pub fn entries(text: Str) -> List<Entry> {
   }
 
   entries
+}
+
+// True if there's one entry for each book among the first `count` lines, and it has what the line
+// says.
+pub spec fn are_entries_for(entries: [Entry], lines: [Str], count: Int) -> Bool {
+  count <= lines.size
+    and entries.all_distinct(entry => entry.line_number)
+    and (every entry in entries {
+      1 <= entry.line_number <= count and is_entry_for(entry, lines[entry.line_number - 1])
+    })
+    and every at in 0..count {
+      if is_book_line(lines[at]) {
+        any entry in entries { entry.line_number == at + 1 }
+      }
+    }
+}
+
+pub spec fn is_entry_for(entry: Entry, line: Str) -> Bool {
+  (author, title) = (line.cut('|').1 else "").cut('|')
+  is_book_line(line)
+    and draft_on(line) == entry.number
+    and entry.author == author
+    and entry.title == (title else "")
+}
+
+// The call number at the start of a line, or none if it can't be read.
+pub spec fn draft_on(line: Str) -> Draft? {
+  if call_number.parse_draft(line.cut('|').0) returns number { number } else { none }
 }
 
 type Line = blank | heading(Text) | book
