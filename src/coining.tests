@@ -43,6 +43,15 @@ test "a misfiled book only blocks the gap where the marks run backward" {
   }
 }
 
+test "two gaps that overlap on a misfiled shelf don't give out the same mark" {
+  expect marks_for([
+    "599 ? | Muli | Ants",
+    "599 M9 | Muli | Bees",
+    "599 M1 | Muli | Cats",
+    "599 ? | Muli | Zebras",
+  ]) == "M85 M9 M1 M87"
+}
+
 test "a new book needs a title and a letter to file under" {
   expect coin(
     each("599 ?", "599 ? | Muli", "599 ? | Абай | Ants", "599 ? | | 101 Ants")
@@ -106,4 +115,126 @@ test "on any shelf, a new mark is unused and strictly between its neighbors" (
     if all.filter(other => other.0 < title).max() is some((_, low)) { expect low < mark }
     if all.filter(other => other.0 > title).min() is some((_, high)) { expect mark < high }
   }
+}
+
+// The two spellings on a line are one subject.
+const subjects: List<(Text, Text)> = [("599", "599.0"), ("J 599", "j 599"), ("J 599.6", "J 599.60")]
+const nameless: List<Text> = ["", "| Абай | Ants", "| | 101 Ants"]
+
+type Choice = Int where 0 <= it <= 2
+type Kind = new(TitleNumber) | old(TitleNumber, MarkNumber) | nameless(Choice, MarkNumber)
+data Row { subject: Choice, kind: Kind, volume: Choice, is_respelled: Bool, starts_box: Bool }
+
+fn Row.title(self) -> Int? {
+  match @kind {
+    :new(title) | :old(title, _) => title
+    :nameless(_, _) => none
+  }
+}
+
+// Marks have no trailing zeros here, so their order as text is their order on the shelf.
+fn Row.old_mark(self) -> Text? {
+  match @kind {
+    :new(_) => none
+    :old(_, mark) | :nameless(_, mark) => old_marks[mark]
+  }
+}
+
+fn Row.line(self, mark: Str) -> Text {
+  subject = if @is_respelled { subjects[@subject].1 } else { subjects[@subject].0 }
+  name = match @kind {
+    :new(title) | :old(title, _) => "| {authors[title / 3]} | {titles[title % 3]}"
+    :nameless(choice, _) => nameless[choice]
+  }
+
+  "{subject} {mark} {["", "v.2", "v.10"][@volume]}{if @is_respelled { name.upper_ascii() } else { name }}"
+}
+
+// Leaves out the old books that are misfiled, which mostly leave a new one no room.
+fn tidied(rows: [Row]) -> List<Row> {
+  var kept = List<Row>()
+  for row in rows {
+    if row.kind is :old(title, mark) {
+      is_misfiled = kept.any(
+        other => other.subject == row.subject
+          and other.kind is :old(other_title, other_mark)
+          and (title < other_title) != (mark < other_mark)
+      )
+      if is_misfiled or old_marks[mark][0] != authors[title / 3][0] { continue }
+    }
+
+    kept.push(row)
+  }
+
+  kept
+}
+
+// The titles and marks of the old books in a subject that have names, in order.
+fn old_shelf(rows: [Row], subject: Int) -> List<(Int, Text)> {
+  rows
+    .filter(row => row.subject == subject)
+    .filter_map(row => (try row.title(), try row.old_mark()))
+    .sorted()
+}
+
+fn has_no_room(title: Int, shelf: [(Int, Text)]) -> Bool {
+  if shelf.any(book => book.0 == title) { return false }
+
+  // No old mark is this long, so if any mark fits, this one does.
+  initial = authors[title / 3][..1]
+  low = shelf.last_where(book => book.0 < title)?.1 else ""
+  least = "{if low.starts_with(initial) { low[..] } else { initial }}0001"
+  least < low or (shelf.first_where(book => book.0 > title) is some((_, high)) and high < least)
+}
+
+test "in any list, each new mark is right for its subject, and nothing else changes" (
+  drawn: List<Row>,
+  is_tidy: Bool,
+) {
+  rows = if is_tidy { tidied(drawn) } else { drawn }
+  var lines = List<Text>(), line_numbers = List<Int>()
+  for row in rows {
+    if row.starts_box { lines.extend(["", "[Box {lines.size}?]"]) }
+    lines.push(row.line(row.old_mark() else "?"))
+    line_numbers.push(lines.size)
+  }
+
+  var crowded_out = List<Int>()
+  for at, row in rows {
+    if row.kind is :new(title) and has_no_room(title, old_shelf(rows, row.subject)) {
+      crowded_out.push(line_numbers[at])
+    }
+  }
+
+  coined = coin(lines.join("\n")) catch refusal {
+    expect crowded_out.has(refusal.line_number) and refusal.reason.starts_with("no mark")
+    return
+  }
+
+  expect crowded_out.is_empty()
+  coined_marks = line_numbers.map(line_number => "{mark_on(coined.lines()[line_number - 1])}")
+  for at, row in rows {
+    :new(title) = row.kind else continue
+    mark = coined_marks[at]
+    lines[line_numbers[at] - 1] = row.line(mark)
+
+    shelf = old_shelf(rows, row.subject)
+    if shelf.first_where(book => book.0 == title) is some((_, lowest)) {
+      expect mark == lowest
+      continue
+    }
+
+    var books = List<(Int, Text)>()
+    for other_at, other in rows {
+      if other.subject != row.subject { continue }
+      expect (coined_marks[other_at] == mark) == (other.title() == title)
+      if other.title() is some(other_title) { books.push((other_title, coined_marks[other_at])) }
+    }
+
+    expect mark[0] == authors[title / 3][0]
+    if books.filter(book => book.0 < title).max() is some((_, low)) { expect low < mark }
+    if books.filter(book => book.0 > title).min() is some((_, high)) { expect mark < high }
+  }
+
+  expect coined == lines.map(line => "{line}\n").join("")
 }
