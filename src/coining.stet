@@ -1,6 +1,6 @@
 // Gives an author mark to each new title in a packing list, where a ? stands in for its mark. A
 // title's neighbors are the books in its collection and subject, whichever boxes they're in.
-part proofs/coining
+part proofs/coining, proofs/gaps
 
 import ./call_number { Mark, Subject }
 import ./filing { Name }
@@ -164,25 +164,104 @@ fn new_titles_in(entries: [Entry]) -> List<NewTitle> {
 
 // Returns a mark for each of these titles' names. `entries` has all the books in their subject.
 fn marks_for_titles(new_titles: [NewTitle], entries: [Entry]) -> Map<Name, Mark> {
-  shelf = entries.filter_map(shelved).sorted()
+  shelf = shelf_of(entries)
 
   // A book with no name is nobody's neighbor, but its mark is taken all the same.
-  var taken = Set.of(entries.filter_map(entry => entry.number.mark))
+  taken = Set.of(entries.filter_map(entry => entry.number.mark))
 
   // Another volume or copy of a title shares its mark.
-  var marks_by_name = Map<Name, Mark>()
-  for book in reverse shelf { marks_by_name[book.name] = book.mark }
-  var unmarked = new_titles.filter(title => not marks_by_name.has(title.name)).sorted()
-  unmarked.dedup_by(title => title.name)
+  var marks_by_name = lowest_marks(shelf)
+  unmarked = each_once(new_titles.filter(title => not marks_by_name.has(title.name)))
+  for at, mark in coin_on_shelf(unmarked, shelf, taken) { marks_by_name[unmarked[at].name] = mark }
+  marks_by_name
+}
 
-  for titles in unmarked.chunks_by(title => place_of(title, shelf)) {
-    for at, mark in coin_in_gap(titles, shelf, taken) {
-      marks_by_name[titles[at].name] = mark
-      taken.add(mark)
-    }
+fn shelf_of(entries: [Entry]) -> List<Shelved> {
+  claim is_filed(result)
+
+  entries.filter_map(shelved).sorted()
+}
+
+fn lowest_marks(shelf: [Shelved]) -> Map<Name, Mark> {
+  proved require is_filed(shelf)
+  claim every book in shelf {
+    result.get(book.name) is some(lowest) and lowest <= book.mark
   }
 
-  marks_by_name
+  claim every name, mark in result {
+    any book in shelf { book.name == name and book.mark == mark }
+  }
+
+  var lowest = Map<Name, Mark>()
+  for at, book in reverse shelf {
+    invariant every done in at..shelf.size {
+      lowest.get(shelf[done].name) is some(mark) and mark <= shelf[done].mark
+    }
+
+    invariant every name, mark in lowest {
+      any done in at..shelf.size { shelf[done].name == name and shelf[done].mark == mark }
+    }
+
+    lowest[book.name] = book.mark
+  }
+
+  lowest
+}
+
+// Returns one title for each name, in alphabetical order.
+fn each_once(take titles: List<NewTitle>) -> List<NewTitle> {
+  claim every right in 0..result.size {
+    every left in 0..right { result[left].name < result[right].name }
+  }
+
+  claim every title in old titles {
+    any kept in result { kept.name == title.name }
+  }
+
+  claim every kept in result { (old titles).has(kept) }
+
+  titles.sort()
+  titles.dedup_by(title => title.name)
+  titles
+}
+
+// Returns a mark for each title, and goes through the shelf a gap at a time.
+fn coin_on_shelf(titles: [NewTitle], shelf: [Shelved], in_use: Set<Mark>) -> List<Mark> {
+  proved require is_filed(shelf), are_new(titles, shelf)
+  claim if succeeds {
+    result.size == titles.size and are_coined(result, titles, shelf, in_use)
+  }
+
+  var coined = List<Mark>(), taken = copy in_use
+  while coined.size < titles.size {
+    invariant coined.size <= titles.size and are_coined(coined, titles, shelf, in_use)
+    invariant every mark: Mark {
+      if in_use.has(mark) or coined.has(mark) { taken.has(mark) }
+    }
+
+    invariant every done in 0..coined.size {
+      every later in coined.size..titles.size {
+        not are_neighbors(titles[done].name, titles[later].name, shelf)
+      }
+    }
+
+    rest = titles[coined.size..]
+    place = shelf.partition_point(book => book.name < rest[0].name)
+    count = if shelf.get(place) is some(next) {
+      rest.partition_point(title => title.name < next.name)
+    } else {
+      rest.size
+    }
+
+    prove count > 0
+    prove is_gap_for(rest[..count], shelf, place)
+    fresh = coin_in_gap(rest[..count], shelf, place, taken)
+    proof gap_is_done(coined, fresh, titles, shelf, in_use)
+    taken.extend(fresh)
+    coined.extend(fresh)
+  }
+
+  coined
 }
 
 fn shelved(entry: Entry) -> Shelved? {
@@ -210,14 +289,20 @@ fn new_title(entry: Entry) -> NewTitle {
   NewTitle { name, line_number }
 }
 
-// The number of shelved books that come before this title.
-fn place_of(title: NewTitle, shelf: [Shelved]) -> Size {
-  shelf.partition_point(book => book.name < title.name)
-}
+// The titles are in alphabetical order, and `place` shelved books come before each of them.
+fn coin_in_gap(titles: [NewTitle], shelf: [Shelved], place: Size, taken: Set<Mark>) -> List<Mark> {
+  proved require is_filed(shelf), place <= shelf.size, is_gap_for(titles, shelf, place)
+  claim if succeeds {
+    result.size == titles.size
+      and every at, mark in result { not taken.has(mark) and fits(titles[at].name, mark, shelf) }
+  }
 
-// The titles are in alphabetical order, and all have the same place on the shelf.
-fn coin_in_gap(titles: [NewTitle], shelf: [Shelved], taken: Set<Mark>) -> List<Mark> {
-  place = place_of(titles[0], shelf)
+  claim if succeeds {
+    every right in 0..result.size {
+      every left in 0..right { result[left] < result[right] }
+    }
+  }
+
   before = shelf.get(place - 1)
   after = shelf.get(place)
   gap = Gap { low: before?.mark, high: after?.mark }
@@ -233,5 +318,11 @@ fn coin_in_gap(titles: [NewTitle], shelf: [Shelved], taken: Set<Mark>) -> List<M
     }
   }
 
-  marks.coin(wanted, gap, taken)
+  coined = marks.coin(wanted, gap, taken)
+  proof marks_rise(coined)
+  prove every at, mark in coined { fits(titles[at].name, mark, shelf) } by {
+    inside_fits(titles[at].name, mark, shelf, place)
+  }
+
+  coined
 }

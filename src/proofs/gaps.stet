@@ -1,0 +1,105 @@
+// Why each new mark is in the gap between its neighbors on a sorted shelf.
+part of coining
+
+// The books are in alphabetical order, and a title that has several marks has its lowest first.
+spec fn is_filed(shelf: [Shelved]) -> Bool {
+  every right in 0..shelf.size {
+    every left in 0..right {
+      shelf[left].name < shelf[right].name
+        or (shelf[left].name == shelf[right].name and shelf[left].mark <= shelf[right].mark)
+    }
+  }
+}
+
+// The titles are in alphabetical order, with no repeats, and none is on the shelf yet.
+spec fn are_new(titles: [NewTitle], shelf: [Shelved]) -> Bool {
+  (every right in 0..titles.size {
+    every left in 0..right { titles[left].name < titles[right].name }
+  })
+    and every title in titles {
+      every book in shelf { book.name != title.name }
+    }
+}
+
+spec fn are_neighbors(first: Name, second: Name, shelf: [Shelved]) -> Bool {
+  first < second and every book in shelf { not (first < book.name < second) }
+}
+
+spec fn fits(name: Name, mark: Mark, shelf: [Shelved]) -> Bool {
+  every book in shelf {
+    (if are_neighbors(book.name, name, shelf) { book.mark < mark })
+      and if are_neighbors(name, book.name, shelf) { mark < book.mark }
+  }
+}
+
+// True if these are right as the marks of the first few titles.
+spec fn are_coined(
+  coined: [Mark],
+  titles: [NewTitle],
+  shelf: [Shelved],
+  in_use: Set<Mark>,
+) -> Bool {
+  coined.size <= titles.size
+    and (every at, mark in coined { not in_use.has(mark) and fits(titles[at].name, mark, shelf) })
+    and every right in 0..coined.size {
+      every left in 0..right {
+        coined[left] != coined[right]
+          and if are_neighbors(titles[left].name, titles[right].name, shelf) {
+            coined[left] < coined[right]
+          }
+      }
+    }
+}
+
+spec fn is_gap_for(titles: [NewTitle], shelf: [Shelved], place: Int) -> Bool {
+  every title in titles {
+    every at, book in shelf {
+      if at < place { book.name < title.name } else { title.name < book.name }
+    }
+  }
+}
+
+proof fn inside_fits(name: Name, mark: Mark, shelf: [Shelved], place: Int) {
+  require is_filed(shelf), 0 <= place <= shelf.size
+  require every at, book in shelf {
+    if at < place { book.name < name } else { name < book.name }
+  }
+
+  require if place > 0 { shelf[place - 1].mark < mark },
+    if place < shelf.size { mark < shelf[place].mark }
+  claim fits(name, mark, shelf)
+}
+
+proof fn marks_rise(coined: [Mark]) {
+  require every at in 1..coined.size { coined[at - 1] < coined[at] }
+  claim every right in 0..coined.size {
+    every left in 0..right { coined[left] < coined[right] }
+  }
+}
+
+proof fn gap_is_done(
+  coined: [Mark],
+  fresh: [Mark],
+  titles: [NewTitle],
+  shelf: [Shelved],
+  in_use: Set<Mark>,
+) {
+  require coined.size + fresh.size <= titles.size, are_coined(coined, titles, shelf, in_use)
+  require every done in 0..coined.size {
+    every later in coined.size..titles.size {
+      not are_neighbors(titles[done].name, titles[later].name, shelf)
+    }
+  }
+
+  require every at, mark in fresh {
+    not in_use.has(mark)
+      and not coined.has(mark)
+      and fits(titles[coined.size + at].name, mark, shelf)
+  }
+
+  require every right in 0..fresh.size {
+    every left in 0..right { fresh[left] < fresh[right] }
+  }
+
+  claim are_coined(coined + fresh, titles, shelf, in_use)
+}
