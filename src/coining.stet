@@ -1,6 +1,6 @@
 // Gives an author mark to each new title in a packing list, where a ? stands in for its mark. A
 // title's neighbors are the books in its collection and subject, whichever boxes they're in.
-part proofs/coining, proofs/gaps
+part mark_rules, proofs/coining, proofs/gaps
 
 import ./call_number { Mark, Subject }
 import ./filing { Name }
@@ -85,6 +85,11 @@ fn filled_in(line: Str, mark: Mark?) -> Text {
 
 // Returns the mark for each entry that has none, by its line number.
 fn new_marks(entries: [Entry]) -> Map<Int, Mark> {
+  proved require entries.all_distinct(entry => entry.line_number)
+  claim if succeeds {
+    every book in entries { is_well_marked(book, same_subject(book, entries), result) }
+  }
+
   claim if succeeds {
     every line_number: Int {
       result.has(line_number) == has_new_book(entries, line_number)
@@ -93,7 +98,7 @@ fn new_marks(entries: [Entry]) -> Map<Int, Mark> {
 
   subjects = entries.group_by(entry => subject_of(entry))
   var marks_by_line = Map<Int, Mark>()
-  for _, books in subjects {
+  for subject, books in subjects {
     invariant every line_number, _ in marks_by_line { has_new_book(entries, line_number) }
     invariant every entry in entries {
       if entry.number.mark is none and not _rest.has(subject_of(entry)) {
@@ -101,8 +106,27 @@ fn new_marks(entries: [Entry]) -> Map<Int, Mark> {
       }
     }
 
+    invariant every book in entries {
+      if not _rest.has(subject_of(book)) {
+        is_well_marked(book, same_subject(book, entries), marks_by_line)
+      }
+    }
+
+    prove every book in entries {
+      if subject_of(book) == subject { same_subject(book, entries) == books }
+    }
+
     if books.all(entry => entry.number.mark is not none) { continue }
+    spec earlier = marks_by_line
     coin_in_subject(books, edit marks_by_line)
+    prove every book in entries {
+      if subject_of(book) != subject
+          and is_well_marked(book, same_subject(book, entries), earlier) {
+        is_well_marked(book, same_subject(book, entries), marks_by_line)
+      }
+    } by {
+      other_subjects_stand(book, entries, books, earlier, marks_by_line)
+    }
   }
 
   marks_by_line
@@ -118,6 +142,11 @@ spec fn has_new_book(entries: [Entry], line_number: Int) -> Bool {
 
 // Adds a mark for the line of each entry that has none.
 fn coin_in_subject(entries: [Entry], edit marks_by_line: Map<Int, Mark>) {
+  proved require entries.all_distinct(entry => entry.line_number)
+  claim if succeeds {
+    every book in entries { is_well_marked(book, entries, marks_by_line) }
+  }
+
   claim if succeeds {
     every line_number: Int {
       if has_new_book(entries, line_number) {
@@ -131,7 +160,10 @@ fn coin_in_subject(entries: [Entry], edit marks_by_line: Map<Int, Mark>) {
   new_titles = new_titles_in(entries)
   marks_by_name = marks_for_titles(new_titles, entries)
   for at, title in new_titles {
-    invariant every done in 0..at { marks_by_line.has(new_titles[done].line_number) }
+    invariant every done in 0..at {
+      marks_by_line.get(new_titles[done].line_number) == marks_by_name.get(new_titles[done].name)
+    }
+
     invariant every line_number: Int {
       has_new_book(entries, line_number)
         or marks_by_line.get(line_number) == (old marks_by_line).get(line_number)
@@ -139,23 +171,19 @@ fn coin_in_subject(entries: [Entry], edit marks_by_line: Map<Int, Mark>) {
 
     marks_by_line[title.line_number] = marks_by_name[title.name]
   }
+
+  prove every book in entries { is_well_marked(book, entries, marks_by_line) } by {
+    marked_by_name(book, entries, new_titles, marks_by_name, marks_by_line)
+  }
 }
 
 fn new_titles_in(entries: [Entry]) -> List<NewTitle> {
-  claim if succeeds {
-    every title in result { has_new_book(entries, title.line_number) }
-  }
-
-  claim if succeeds {
-    every entry in entries {
-      if entry.number.mark is none {
-        any title in result { title.line_number == entry.line_number }
-      }
-    }
-  }
+  claim if succeeds { are_titles_for(result, entries) }
 
   var titles = List<NewTitle>()
-  for entry in entries {
+  for at, entry in entries {
+    invariant are_titles_for(titles, entries[..at])
+
     if entry.number.mark is none { titles.push(new_title(entry)) }
   }
 
@@ -164,6 +192,8 @@ fn new_titles_in(entries: [Entry]) -> List<NewTitle> {
 
 // Returns a mark for each of these titles' names. `entries` has all the books in their subject.
 fn marks_for_titles(new_titles: [NewTitle], entries: [Entry]) -> Map<Name, Mark> {
+  claim if succeeds { are_marks_for(result, new_titles, entries) }
+
   shelf = shelf_of(entries)
 
   // A book with no name is nobody's neighbor, but its mark is taken all the same.
@@ -172,12 +202,31 @@ fn marks_for_titles(new_titles: [NewTitle], entries: [Entry]) -> Map<Name, Mark>
   // Another volume or copy of a title shares its mark.
   var marks_by_name = lowest_marks(shelf)
   unmarked = each_once(new_titles.filter(title => not marks_by_name.has(title.name)))
-  for at, mark in coin_on_shelf(unmarked, shelf, taken) { marks_by_name[unmarked[at].name] = mark }
+  coined = coin_on_shelf(unmarked, shelf, taken)
+  spec lowest = marks_by_name
+  for at, mark in coined {
+    invariant every done in 0..at { marks_by_name.get(unmarked[done].name) == coined[done] }
+    invariant every book in shelf { marks_by_name.get(book.name) == lowest.get(book.name) }
+
+    marks_by_name[unmarked[at].name] = mark
+  }
+
+  prove are_lowest(marks_by_name, shelf)
+  prove every title in new_titles {
+    (any book in shelf { book.name == title.name })
+      or any kept in unmarked { kept.name == title.name }
+  }
+
+  prove every entry in entries {
+    if entry.number.mark is some(mark) { taken.has(mark) }
+  }
+
+  proof shelf_stands_for_entries(marks_by_name, new_titles, entries, shelf, unmarked, coined, taken)
   marks_by_name
 }
 
 fn shelf_of(entries: [Entry]) -> List<Shelved> {
-  claim is_filed(result)
+  claim is_filed(result) and is_shelf_for(result, entries)
 
   entries.filter_map(shelved).sorted()
 }
@@ -265,13 +314,18 @@ fn coin_on_shelf(titles: [NewTitle], shelf: [Shelved], in_use: Set<Mark>) -> Lis
 }
 
 fn shelved(entry: Entry) -> Shelved? {
+  claim result?.name == if entry.number.mark is none { none } else { name_of(entry) }
+  claim if result is some(book) { book.mark == entry.number.mark }
+
   mark = try entry.number.mark
   name = try filing.name_of(entry.author, entry.title)
   Shelved { name, mark, line_number: entry.line_number }
 }
 
 fn new_title(entry: Entry) -> NewTitle {
-  claim if succeeds { result.line_number == entry.line_number }
+  claim if succeeds {
+    result.line_number == entry.line_number and result.name == name_of(entry)
+  }
 
   line_number = entry.line_number
   if entry.title.is_blank() {

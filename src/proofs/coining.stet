@@ -1,4 +1,4 @@
-// Why coining changes only the lines of new books.
+// Why coining changes only the lines of new books, and gives each line a mark that suits its book.
 part of coining
 
 proof fn adds_part(text: [u8], line: [u8]) {
@@ -17,4 +17,143 @@ proof fn adds_part(text: [u8], line: [u8]) {
 proof fn finds_new_book(entries: [Entry], lines: [Str], at: Int) {
   require packing_list.are_entries_for(entries, lines, lines.size), 0 <= at < lines.size
   claim has_new_book(entries, at + 1) == needs_mark(lines[at])
+}
+
+spec fn are_titles_for(titles: [NewTitle], entries: [Entry]) -> Bool {
+  (every title in titles {
+    any entry in entries { is_title_for(title, entry) }
+  })
+    and every entry in entries {
+      if entry.number.mark is none {
+        any title in titles { is_title_for(title, entry) }
+      }
+    }
+}
+
+spec fn is_title_for(title: NewTitle, entry: Entry) -> Bool {
+  entry.number.mark is none
+    and entry.line_number == title.line_number
+    and name_of(entry) == title.name
+}
+
+spec fn is_shelf_for(shelf: [Shelved], entries: [Entry]) -> Bool {
+  (every book in shelf {
+    any entry in entries {
+      name_of(entry) == book.name and entry.number.mark == book.mark
+    }
+  })
+    and every entry in entries {
+      if entry.number.mark is some(mark) and name_of(entry) is some(name) {
+        any book in shelf { book.name == name and book.mark == mark }
+      }
+    }
+}
+
+spec fn are_lowest(marks: Map<Name, Mark>, shelf: [Shelved]) -> Bool {
+  every book in shelf {
+    marks.get(book.name) is some(lowest)
+      and lowest <= book.mark
+      and any other in shelf { other.name == book.name and other.mark == lowest }
+  }
+}
+
+spec fn are_marks_for(marks: Map<Name, Mark>, titles: [NewTitle], entries: [Entry]) -> Bool {
+  every title in titles {
+    marks.get(title.name) is some(mark)
+      and suits_old_books(title.name, mark, entries)
+      and every other in titles {
+        marks.get(other.name) is some(other_mark)
+          and suits_new_book(title.name, mark, other.name, other_mark, entries)
+      }
+  }
+}
+
+proof fn same_neighbors(shelf: [Shelved], entries: [Entry]) {
+  require is_shelf_for(shelf, entries)
+  claim every first: Name {
+    every second: Name {
+      is_next(first, second, entries) == are_neighbors(first, second, shelf)
+    }
+  }
+
+  claim every name: Name {
+    is_old_title(name, entries) == any book in shelf { book.name == name }
+  }
+}
+
+proof fn shelf_stands_for_entries(
+  marks: Map<Name, Mark>,
+  titles: [NewTitle],
+  entries: [Entry],
+  shelf: [Shelved],
+  unmarked: [NewTitle],
+  coined: [Mark],
+  taken: Set<Mark>,
+) {
+  require is_shelf_for(shelf, entries), are_lowest(marks, shelf), are_new(unmarked, shelf)
+  require coined.size == unmarked.size, are_coined(coined, unmarked, shelf, taken)
+  require every at, title in unmarked { marks.get(title.name) == coined[at] }
+  require every title in titles {
+    (any book in shelf { book.name == title.name })
+      or any kept in unmarked { kept.name == title.name }
+  }
+
+  require every entry in entries {
+    if entry.number.mark is some(mark) { taken.has(mark) }
+  }
+
+  claim are_marks_for(marks, titles, entries)
+
+  same_neighbors(shelf, entries)
+  prove every book in shelf {
+    marks.get(book.name) is some(mark) and suits_old_books(book.name, mark, entries)
+  }
+
+  prove every at, title in unmarked { suits_old_books(title.name, coined[at], entries) }
+  prove every at, title in unmarked {
+    every other_at, other in unmarked {
+      suits_new_book(title.name, coined[at], other.name, coined[other_at], entries)
+    }
+  }
+
+  prove every title in titles {
+    marks.get(title.name) is some(mark) and suits_old_books(title.name, mark, entries)
+  }
+}
+
+proof fn marked_by_name(
+  book: Entry,
+  entries: [Entry],
+  titles: [NewTitle],
+  by_name: Map<Name, Mark>,
+  by_line: Map<Int, Mark>,
+) {
+  require entries.has(book),
+    are_titles_for(titles, entries),
+    are_marks_for(by_name, titles, entries)
+  require every title in titles { by_line.get(title.line_number) == by_name.get(title.name) }
+  claim is_well_marked(book, entries, by_line)
+}
+
+proof fn other_subjects_stand(
+  book: Entry,
+  entries: [Entry],
+  books: [Entry],
+  earlier: Map<Int, Mark>,
+  later: Map<Int, Mark>,
+) {
+  require entries.all_distinct(entry => entry.line_number), entries.has(book)
+  require every other in books { entries.has(other) and subject_of(other) != subject_of(book) }
+  require every line_number: Int {
+    has_new_book(books, line_number) or later.get(line_number) == earlier.get(line_number)
+  }
+
+  require is_well_marked(book, same_subject(book, entries), earlier)
+  claim is_well_marked(book, same_subject(book, entries), later)
+
+  prove every other in entries {
+    if subject_of(other) == subject_of(book) {
+      later.get(other.line_number) == earlier.get(other.line_number)
+    }
+  }
 }
