@@ -26,6 +26,11 @@ pub fn coin(list: Str) -> Text {
       and every at, line in lines { printed[at] == with_mark(line, marks_by_line.get(at + 1)) }
   }
 
+  // A list that can be read is only refused for a book that can't be given a mark.
+  claim if packing_list.entries(list) returns entries and fails {
+    any book in entries { cannot_be_marked(book, same_subject(book, entries)) }
+  }
+
   // No book that has a mark is renumbered, no heading changes, and no new book is missed.
   claim if succeeds {
     every at, line in lines { (result.parts('\n')[at] != line) == needs_mark(line) }
@@ -86,6 +91,10 @@ fn filled_in(line: Str, mark: Mark?) -> Text {
 // Returns the mark for each entry that has none, by its line number.
 fn new_marks(entries: [Entry]) -> Map<Int, Mark> {
   proved require entries.all_distinct(entry => entry.line_number)
+  claim if fails {
+    any book in entries { cannot_be_marked(book, same_subject(book, entries)) }
+  }
+
   claim if succeeds {
     every book in entries { is_well_marked(book, same_subject(book, entries), result) }
   }
@@ -143,6 +152,10 @@ spec fn has_new_book(entries: [Entry], line_number: Int) -> Bool {
 // Adds a mark for the line of each entry that has none.
 fn coin_in_subject(entries: [Entry], edit marks_by_line: Map<Int, Mark>) {
   proved require entries.all_distinct(entry => entry.line_number)
+  claim if fails {
+    any book in entries { cannot_be_marked(book, entries) }
+  }
+
   claim if succeeds {
     every book in entries { is_well_marked(book, entries, marks_by_line) }
   }
@@ -179,6 +192,9 @@ fn coin_in_subject(entries: [Entry], edit marks_by_line: Map<Int, Mark>) {
 
 fn new_titles_in(entries: [Entry]) -> List<NewTitle> {
   claim if succeeds { are_titles_for(result, entries) }
+  claim if fails {
+    any book in entries { cannot_be_marked(book, entries) }
+  }
 
   var titles = List<NewTitle>()
   for at, entry in entries {
@@ -193,6 +209,9 @@ fn new_titles_in(entries: [Entry]) -> List<NewTitle> {
 // Returns a mark for each of these titles' names. `entries` has all the books in their subject.
 fn marks_for_titles(new_titles: [NewTitle], entries: [Entry]) -> Map<Name, Mark> {
   claim if succeeds { are_marks_for(result, new_titles, entries) }
+  claim if fails {
+    any title in new_titles { is_crowded_out(title.name, entries) }
+  }
 
   shelf = shelf_of(entries)
 
@@ -202,6 +221,7 @@ fn marks_for_titles(new_titles: [NewTitle], entries: [Entry]) -> Map<Name, Mark>
   // Another volume or copy of a title shares its mark.
   var marks_by_name = lowest_marks(shelf)
   unmarked = each_once(new_titles.filter(title => not marks_by_name.has(title.name)))
+  proof no_room_crowds_out(shelf, entries)
   coined = coin_on_shelf(unmarked, shelf, taken)
   spec lowest = marks_by_name
   for at, mark in coined {
@@ -277,6 +297,10 @@ fn each_once(take titles: List<NewTitle>) -> List<NewTitle> {
 // Returns a mark for each title, and goes through the shelf a gap at a time.
 fn coin_on_shelf(titles: [NewTitle], shelf: [Shelved], in_use: Set<Mark>) -> List<Mark> {
   proved require is_filed(shelf), are_new(titles, shelf)
+  claim if fails {
+    any title in titles { has_no_room(title.name, shelf) }
+  }
+
   claim if succeeds {
     result.size == titles.size and are_coined(result, titles, shelf, in_use)
   }
@@ -323,6 +347,7 @@ fn shelved(entry: Entry) -> Shelved? {
 }
 
 fn new_title(entry: Entry) -> NewTitle {
+  claim fails == (entry.title.is_blank() or name_of(entry) is none)
   claim if succeeds {
     result.line_number == entry.line_number and result.name == name_of(entry)
   }
@@ -346,6 +371,10 @@ fn new_title(entry: Entry) -> NewTitle {
 // The titles are in alphabetical order, and `place` shelved books come before each of them.
 fn coin_in_gap(titles: [NewTitle], shelf: [Shelved], place: Size, taken: Set<Mark>) -> List<Mark> {
   proved require is_filed(shelf), place <= shelf.size, is_gap_for(titles, shelf, place)
+  claim if fails {
+    any title in titles { has_no_room(title.name, shelf) }
+  }
+
   claim if succeeds {
     result.size == titles.size
       and every at, mark in result { not taken.has(mark) and fits(titles[at].name, mark, shelf) }
@@ -363,6 +392,8 @@ fn coin_in_gap(titles: [NewTitle], shelf: [Shelved], place: Size, taken: Set<Mar
 
   wanted = titles.map(title => title.name.suggested_mark())
   if wanted.find_where(mark => not gap.has_room(mark.initial)) is some(at) {
+    proof gap_has_neighbors(titles[at].name, shelf, place)
+    prove has_no_room(titles[at].name, shelf)
     var limits = List<Text>()
     if before is some(book) { limits.push("after {book.mark} (line {book.line_number})") }
     if after is some(book) { limits.push("before {book.mark} (line {book.line_number})") }

@@ -44,9 +44,14 @@ fn without_article(title: Str) -> Text {
   if title.cut(' ') is ("a" | "an" | "the", some(rest)) { rest } else { title }
 }
 
+// The letter that the book files under, as a capital.
+pub spec fn Name.initial(self) -> Int { Int(@heading[0]) - Int('a') + Int('A') }
+
 // The mark that the book would get on an empty shelf, after the Library of Congress's Cutter table.
 // It spreads names over the digits, so that later ones seldom need a long mark.
 pub fn Name.suggested_mark(self) -> Mark {
+  claim result.initial == @initial()
+
   second = @heading.get(1) else ' '
   var digits = match @heading[0] {
     'a' | 'e' | 'i' | 'o' | 'u' => digit_for(second, 2, "dlnprsu")

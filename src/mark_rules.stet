@@ -37,6 +37,22 @@ pub spec fn suits_old_books(name: Name, mark: Mark, subject: [Entry]) -> Bool {
   }
 }
 
+// True of a new book that can't be filed, or whose neighbors leave no room for a mark of its
+// letter.
+pub spec fn cannot_be_marked(book: Entry, subject: [Entry]) -> Bool {
+  if book.number.mark is not none { return false }
+  name = name_of(book) else return true
+  book.title.is_blank() or is_crowded_out(name, subject)
+}
+
+pub spec fn is_crowded_out(name: Name, subject: [Entry]) -> Bool {
+  not is_old_title(name, subject) and every mark: Mark {
+    if mark.initial == name.initial() and mark.digits != "" {
+      not suits_old_books(name, mark, subject)
+    }
+  }
+}
+
 // Two new books of one title share a mark. Two new titles don't, and those in one gap are in order.
 pub spec fn suits_new_book(
   name: Name,

@@ -81,6 +81,17 @@ proof fn same_neighbors(shelf: [Shelved], entries: [Entry]) {
   }
 }
 
+proof fn no_room_crowds_out(shelf: [Shelved], entries: [Entry]) {
+  require is_shelf_for(shelf, entries)
+  claim every name: Name {
+    if has_no_room(name, shelf) and (every book in shelf { book.name != name }) {
+      is_crowded_out(name, entries)
+    }
+  }
+
+  same_neighbors(shelf, entries)
+}
+
 proof fn shelf_stands_for_entries(
   marks: Map<Name, Mark>,
   titles: [NewTitle],

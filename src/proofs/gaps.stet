@@ -70,6 +70,22 @@ proof fn inside_fits(name: Name, mark: Mark, shelf: [Shelved], place: Int) {
   claim fits(name, mark, shelf)
 }
 
+spec fn has_no_room(name: Name, shelf: [Shelved]) -> Bool {
+  every mark: Mark {
+    if mark.initial == name.initial() and mark.digits != "" { not fits(name, mark, shelf) }
+  }
+}
+
+proof fn gap_has_neighbors(name: Name, shelf: [Shelved], place: Int) {
+  require is_filed(shelf), 0 <= place <= shelf.size
+  require every at, book in shelf {
+    if at < place { book.name < name } else { name < book.name }
+  }
+
+  claim if place > 0 { are_neighbors(shelf[place - 1].name, name, shelf) }
+  claim if place < shelf.size { are_neighbors(name, shelf[place].name, shelf) }
+}
+
 proof fn marks_rise(coined: [Mark]) {
   require every at in 1..coined.size { coined[at - 1] < coined[at] }
   claim every right in 0..coined.size {
