@@ -58,6 +58,13 @@ test "a new book needs a title and a letter to file under" {
   ) fails Refusal { line_number: 1, .. }
 }
 
+test "two boxes with one name are refused, as by every other command" {
+  expect coin("[Red]\n599 ? | Muli | Ants\n[ Red ]") fails Refusal {
+    line_number: 3,
+    reason: "Red is listed twice",
+  }
+}
+
 test "a new book keeps the rest of its call number" (number: call_number.CallNumber) {
   volume = if number.volume == call_number.no_volume { "" } else { "v.{number.volume}" }
   coined = coin("{number.collection} {number.subject} ? {volume}| Muli? | Lions?")

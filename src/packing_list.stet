@@ -58,15 +58,9 @@ pub fn parse(text: Str) -> List<BookBox> {
     }
 
     line_number = at + 1
-    match parse_line(line, line_number) {
+    match parse_line(line, line_number, edit names) {
       :blank => {}
-      :heading(name) => {
-        if not names.add(name) {
-          fail Refusal { line_number, reason: "{name} is listed twice" }
-        }
-
-        boxes.push(BookBox { name, books: [] })
-      }
+      :heading(name) => boxes.push(BookBox { name, books: [] })
       :book => {
         number = call_number.parse(line.cut('|').0) catch mistake {
           fail Refusal { line_number, reason: mistake.message }
@@ -96,12 +90,12 @@ pub fn entries(text: Str) -> List<Entry> {
   spec lines = text.lines()
   claim if succeeds { are_entries_for(result, lines, lines.size) }
 
-  var entries = List<Entry>()
+  var entries = List<Entry>(), names = Set<Text>()
   for at, line in text.lines() {
     invariant are_entries_for(entries, lines, at)
 
     line_number = at + 1
-    if parse_line(line, line_number) is not :book { continue }
+    if parse_line(line, line_number, edit names) is not :book { continue }
 
     fields = line.split_n('|', 3)
     number = call_number.parse_draft(fields[0]) catch mistake {
@@ -149,7 +143,8 @@ pub spec fn draft_on(line: Str) -> Draft? {
 
 type Line = blank | heading(Text) | book
 
-fn parse_line(line: Str, line_number: Int) -> Line {
+// `names` has the names of the boxes so far.
+fn parse_line(line: Str, line_number: Int, edit names: Set<Text>) -> Line {
   claim if succeeds { (result is :book) == is_book_line(line) }
   claim if succeeds and result is :heading(name) and not line.has('\n') { not name.has('\n') }
 
@@ -160,7 +155,15 @@ fn parse_line(line: Str, line_number: Int) -> Line {
 
   if line.is_blank() { return :blank }
   if line.trim().strip_prefix("[") is some(rest) {
-    if rest.strip_suffix("]") is some(name) and not name.is_blank() { return :heading(name.trim()) }
+    if rest.strip_suffix("]") is some(inside) and not inside.is_blank() {
+      name = inside.trim()
+      if not names.add(name) {
+        fail Refusal { line_number, reason: "{name} is listed twice" }
+      }
+
+      return :heading(name)
+    }
+
     fail Refusal { line_number, reason: "expected a box's name in brackets, as in [Box 1]" }
   }
 
