@@ -34,3 +34,11 @@ test "$("$PROGRAM" moves packed | grep -c ': in order$')" -eq 3750
 test "$("$PROGRAM" ranges packed | grep -c ': from .*, before ')" -eq 3748
 test "$("$PROGRAM" spines marked | grep -c '^| J ')" -eq 25000
 test "$(sort -r marked | "$PROGRAM" moves | sed -n 1p)" = 'Unnamed box: move 149999 of 150000 books'
+
+# A list that couldn't be written in full mustn't pass for a sorted one.
+if [ -c /dev/full ]; then
+  status=0
+  "$PROGRAM" sort marked > /dev/full 2> message || status=$?
+  test "$status" -eq 3
+  grep -q '^bookbox: the output is incomplete' message
+fi
