@@ -53,8 +53,6 @@ pub fn coin(list: Str) -> Text {
       text.parts('\n')[done] == with_mark(lines[done], marks_by_line.get(done + 1))
     }
 
-    invariant text == "" or text.ends_with("\n")
-
     filled = filled_in(line, marks_by_line.get(at + 1))
     proof adds_part(text, filled)
     text.add("{filled}\n")
@@ -109,11 +107,6 @@ fn new_marks(entries: [Entry]) -> Map<Int, Mark> {
   var marks_by_line = Map<Int, Mark>()
   for subject, books in subjects {
     invariant every line_number, _ in marks_by_line { has_new_book(entries, line_number) }
-    invariant every entry in entries {
-      if entry.number.mark is none and not _rest.has(subject_of(entry)) {
-        marks_by_line.has(entry.line_number)
-      }
-    }
 
     invariant every book in entries {
       if not _rest.has(subject_of(book)) {
@@ -197,9 +190,7 @@ fn new_titles_in(entries: [Entry]) -> List<NewTitle> {
   }
 
   var titles = List<NewTitle>()
-  for at, entry in entries {
-    invariant are_titles_for(titles, entries[..at])
-
+  for entry in entries {
     if entry.number.mark is none { titles.push(new_title(entry)) }
   }
 
@@ -223,22 +214,10 @@ fn marks_for_titles(new_titles: [NewTitle], entries: [Entry]) -> Map<Name, Mark>
   unmarked = each_once(new_titles.filter(title => not marks_by_name.has(title.name)))
   proof no_room_crowds_out(shelf, entries)
   coined = coin_on_shelf(unmarked, shelf, taken)
-  spec lowest = marks_by_name
   for at, mark in coined {
     invariant every done in 0..at { marks_by_name.get(unmarked[done].name) == coined[done] }
-    invariant every book in shelf { marks_by_name.get(book.name) == lowest.get(book.name) }
 
     marks_by_name[unmarked[at].name] = mark
-  }
-
-  prove are_lowest(marks_by_name, shelf)
-  prove every title in new_titles {
-    (any book in shelf { book.name == title.name })
-      or any kept in unmarked { kept.name == title.name }
-  }
-
-  prove every entry in entries {
-    if entry.number.mark is some(mark) { taken.has(mark) }
   }
 
   proof shelf_stands_for_entries(marks_by_name, new_titles, entries, shelf, unmarked, coined, taken)
@@ -265,10 +244,6 @@ fn lowest_marks(shelf: [Shelved]) -> Map<Name, Mark> {
   for at, book in reverse shelf {
     invariant every done in at..shelf.size {
       lowest.get(shelf[done].name) is some(mark) and mark <= shelf[done].mark
-    }
-
-    invariant every name, mark in lowest {
-      any done in at..shelf.size { shelf[done].name == name and shelf[done].mark == mark }
     }
 
     lowest[book.name] = book.mark
@@ -307,6 +282,7 @@ fn coin_on_shelf(titles: [NewTitle], shelf: [Shelved], in_use: Set<Mark>) -> Lis
 
   var coined = List<Mark>(), taken = copy in_use
   while coined.size < titles.size {
+    // The marks so far are right and are taken, and no title that's left is in one of their gaps.
     invariant coined.size <= titles.size and are_coined(coined, titles, shelf, in_use)
     invariant every mark: Mark {
       if in_use.has(mark) or coined.has(mark) { taken.has(mark) }
@@ -326,10 +302,8 @@ fn coin_on_shelf(titles: [NewTitle], shelf: [Shelved], in_use: Set<Mark>) -> Lis
       rest.size
     }
 
-    prove count > 0
     prove is_gap_for(rest[..count], shelf, place)
     fresh = coin_in_gap(rest[..count], shelf, place, taken)
-    proof gap_is_done(coined, fresh, titles, shelf, in_use)
     taken.extend(fresh)
     coined.extend(fresh)
   }
@@ -393,7 +367,6 @@ fn coin_in_gap(titles: [NewTitle], shelf: [Shelved], place: Size, taken: Set<Mar
   wanted = titles.map(title => title.name.suggested_mark())
   if wanted.find_where(mark => not gap.has_room(mark.initial)) is some(at) {
     proof gap_has_neighbors(titles[at].name, shelf, place)
-    prove has_no_room(titles[at].name, shelf)
     var limits = List<Text>()
     if before is some(book) { limits.push("after {book.mark} (line {book.line_number})") }
     if after is some(book) { limits.push("before {book.mark} (line {book.line_number})") }
@@ -403,11 +376,5 @@ fn coin_in_gap(titles: [NewTitle], shelf: [Shelved], place: Size, taken: Set<Mar
     }
   }
 
-  coined = marks.coin(wanted, gap, taken)
-  proof marks_rise(coined)
-  prove every at, mark in coined { fits(titles[at].name, mark, shelf) } by {
-    inside_fits(titles[at].name, mark, shelf, place)
-  }
-
-  coined
+  marks.coin(wanted, gap, taken)
 }

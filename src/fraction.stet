@@ -31,8 +31,6 @@ pub fn shortest_above(low: Fraction, high: Fraction) -> Fraction {
   proof is_above(low.bytes, high[..=at].bytes, at)
   prove every other: Fraction {
     if high.starts_with(other) and low < other { other.size > at }
-  } by {
-    is_not_above(low.bytes, other.bytes)
   }
 
   high[..=at]
@@ -86,10 +84,7 @@ fn first_difference(low: Fraction, high: Fraction) -> Size {
   claim result < high.size and rises_at(low.bytes, high.bytes, result)
 
   var at = 0
-  while digit(low.bytes, at) == high[at] {
-    proof if at + 1 == high.size { is_not_above(low.bytes, high.bytes) }
-    at += 1
-  }
+  while digit(low.bytes, at) == high[at] { at += 1 }
 
   at
 }
@@ -110,13 +105,6 @@ proof fn is_above(low: [u8], high: [u8], at: Int) {
   claim low.less(high)
 
   if at > 0 and low.size > 0 and high.size > 0 { is_above(low[1..], high[1..], at - 1) }
-}
-
-proof fn is_not_above(low: [u8], other: [u8]) {
-  require is_trimmed(other)
-  claim if every at, c in other { padded(low, at) == c } { not low.less(other) }
-
-  if low.size > 0 and other.size > 0 { is_not_above(low[1..], other[1..]) }
 }
 
 // The value of some digits after the point, in units of 10 to the power of minus `places`.

@@ -26,8 +26,9 @@ pub fn plan(numbers: [CallNumber]) -> List<Move> {
   var moves = List<Move>(), after: Int? = none
   for at, book in order {
     invariant after == order.get(at - 1)
-    invariant every move in moves { is_possible(move, numbers.size) }
     invariant moves.size == order[..at].count(book => not longest.has(book))
+
+    // The books that stay and those that have been dealt with are in order among themselves.
     invariant are_settled(numbers, rearranged(numbers.size, moves), longest + order[..at])
 
     if not staying.has(book) {

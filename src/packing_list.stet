@@ -185,7 +185,6 @@ fn format_box(box: BookBox) -> Text {
 
   var text = if box.name is some(name) { "[{name}]\n" } else { "" }
   for at, book in box.books {
-    invariant text == "" or text.ends_with("\n")
     invariant if is_printable(box) { book_lines(text) == box.books[..at].map(done => done.text) }
 
     proof adds_line(text, book.text)

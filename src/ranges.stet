@@ -44,10 +44,6 @@ pub fn labels(boxes: [BookBox]) -> List<Label> {
       comes_before(boxes[before - 1], boxes[before])
     }
 
-    invariant every before, label in labels {
-      every book in boxes[before].books { fits(book.number, label) }
-    }
-
     invariant if start is some(least) {
       every book in boxes[at].books { least <= book.number }
     }

@@ -14,15 +14,8 @@ pub fn sort_list(list: Str, per_box: Capacity?) -> Text {
 
   boxes = packing_list.parse(list)
   sorted = if per_box is some(capacity) { repack(boxes, capacity) } else { sort_each(boxes) }
-  proof permutation_map(all_books(sorted), all_books(boxes), book => book.text)
   prove every box in sorted { is_printable(box) }
-  prove is_permutation(all_books(sorted), all_books(boxes))
-  prove is_permutation(
-    all_books(sorted).map(book => book.text),
-    all_books(boxes).map(book => book.text),
-  )
   output = packing_list.format(sorted)
-  prove book_lines(output) == all_books(sorted).map(book => book.text)
   prove is_permutation(book_lines(output), all_books(boxes).map(book => book.text))
   output
 }

@@ -7,11 +7,7 @@ proof fn adds_part(text: [u8], line: [u8]) {
   spec before = text.parts('\n')
   claim (text + line + "\n").parts('\n') == before[..before.size - 1] + [line, ""]
 
-  parts_join(text + line, '\n', "")
-  if text != "" {
-    parts_join(text[..text.size - 1], '\n', line)
-    parts_join(text[..text.size - 1], '\n', "")
-  }
+  if text != "" { parts_join(text[..text.size - 1], '\n', line) }
 }
 
 proof fn finds_new_book(entries: [Entry], lines: [Str], at: Int) {
@@ -88,8 +84,6 @@ proof fn no_room_crowds_out(shelf: [Shelved], entries: [Entry]) {
       is_crowded_out(name, entries)
     }
   }
-
-  same_neighbors(shelf, entries)
 }
 
 proof fn shelf_stands_for_entries(
@@ -116,20 +110,6 @@ proof fn shelf_stands_for_entries(
   claim are_marks_for(marks, titles, entries)
 
   same_neighbors(shelf, entries)
-  prove every book in shelf {
-    marks.get(book.name) is some(mark) and suits_old_books(book.name, mark, entries)
-  }
-
-  prove every at, title in unmarked { suits_old_books(title.name, coined[at], entries) }
-  prove every at, title in unmarked {
-    every other_at, other in unmarked {
-      suits_new_book(title.name, coined[at], other.name, coined[other_at], entries)
-    }
-  }
-
-  prove every title in titles {
-    marks.get(title.name) is some(mark) and suits_old_books(title.name, mark, entries)
-  }
 }
 
 proof fn marked_by_name(

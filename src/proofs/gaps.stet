@@ -59,17 +59,6 @@ spec fn is_gap_for(titles: [NewTitle], shelf: [Shelved], place: Int) -> Bool {
   }
 }
 
-proof fn inside_fits(name: Name, mark: Mark, shelf: [Shelved], place: Int) {
-  require is_filed(shelf), 0 <= place <= shelf.size
-  require every at, book in shelf {
-    if at < place { book.name < name } else { name < book.name }
-  }
-
-  require if place > 0 { shelf[place - 1].mark < mark },
-    if place < shelf.size { mark < shelf[place].mark }
-  claim fits(name, mark, shelf)
-}
-
 spec fn has_no_room(name: Name, shelf: [Shelved]) -> Bool {
   every mark: Mark {
     if mark.initial == name.initial() and mark.digits != "" { not fits(name, mark, shelf) }
@@ -84,38 +73,4 @@ proof fn gap_has_neighbors(name: Name, shelf: [Shelved], place: Int) {
 
   claim if place > 0 { are_neighbors(shelf[place - 1].name, name, shelf) }
   claim if place < shelf.size { are_neighbors(name, shelf[place].name, shelf) }
-}
-
-proof fn marks_rise(coined: [Mark]) {
-  require every at in 1..coined.size { coined[at - 1] < coined[at] }
-  claim every right in 0..coined.size {
-    every left in 0..right { coined[left] < coined[right] }
-  }
-}
-
-proof fn gap_is_done(
-  coined: [Mark],
-  fresh: [Mark],
-  titles: [NewTitle],
-  shelf: [Shelved],
-  in_use: Set<Mark>,
-) {
-  require coined.size + fresh.size <= titles.size, are_coined(coined, titles, shelf, in_use)
-  require every done in 0..coined.size {
-    every later in coined.size..titles.size {
-      not are_neighbors(titles[done].name, titles[later].name, shelf)
-    }
-  }
-
-  require every at, mark in fresh {
-    not in_use.has(mark)
-      and not coined.has(mark)
-      and fits(titles[coined.size + at].name, mark, shelf)
-  }
-
-  require every right in 0..fresh.size {
-    every left in 0..right { fresh[left] < fresh[right] }
-  }
-
-  claim are_coined(coined + fresh, titles, shelf, in_use)
 }

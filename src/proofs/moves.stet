@@ -67,6 +67,7 @@ proof fn move_settles(numbers: [CallNumber], box: [Int], staying: [Int], order: 
         nothing_before(numbers, order, other)
       }
 
+      // The least book goes first.
       insertion_settles(numbers, rest, settled, book, 0)
     } else {
       after = order[at - 1]
@@ -89,19 +90,12 @@ proof fn holds_each_once(box: [Int], size: Int) {
   require is_permutation(box, range_list(0, size))
   claim box.all_distinct(book => book)
   claim every book in box { 0 <= book < size }
-  claim every book in 0..size { box.has(book) } by {
-    prove range_list(0, size)[book] == book
-    permutation_has_same_items(box, range_list(0, size))
-  }
-
-  permutation_distinct(box, range_list(0, size), book => book)
+  claim every book in 0..size { box.has(book) }
 }
 
 proof fn nothing_before(numbers: [CallNumber], order: [Int], other: Int) {
   require is_goal(numbers, order), 0 <= other < numbers.size
   claim other == order[0] or goes_before(numbers, order[0], other)
-
-  prove order.has(other)
 }
 
 proof fn nothing_between(numbers: [CallNumber], order: [Int], at: Int, other: Int) {
@@ -160,8 +154,9 @@ proof fn move_keeps_order(box: [Int], move: Move, is_kept: fn(Int) -> Bool) {
   if box.find_where(book => book == move.book) is some(from) {
     rest = box.without(from)
     prove box == rest[..from] + [move.book] + rest[from..]
+
+    // The filter sees neither where the book was nor where it goes.
     filter_skips(rest, from, move.book, is_kept)
-    filter_skips(rest, 0, move.book, is_kept)
     if move.after is some(after) and rest.find_where(book => book == after) is some(at) {
       filter_skips(rest, at + 1, move.book, is_kept)
     }
@@ -171,10 +166,6 @@ proof fn move_keeps_order(box: [Int], move: Move, is_kept: fn(Int) -> Bool) {
 proof fn filter_skips(box: [Int], at: Int, book: Int, is_kept: fn(Int) -> Bool) {
   require 0 <= at <= box.size, not is_kept(book)
   claim (box[..at] + [book] + box[at..]).filter(is_kept) == box.filter(is_kept)
-
-  filter_join(box[..at] + [book], box[at..], is_kept)
-  filter_join(box[..at], [book], is_kept)
-  filter_join(box[..at], box[at..], is_kept)
 }
 
 spec fn unmoved(size: Int, moves: [Move]) -> [Int] {

@@ -3,8 +3,6 @@ part of packing_list
 
 proof fn joins_lines(a: [u8], b: [u8]) {
   claim book_lines(a + "\n" + b) == book_lines(a) + book_lines(b)
-
-  parts_join(a, '\n', b)
 }
 
 proof fn adds_line(text: [u8], line: [u8]) {

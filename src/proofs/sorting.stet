@@ -45,7 +45,4 @@ proof fn stays_printable(sorted: [BookBox], listed: [BookBox]) {
   }
 
   claim every box in sorted { is_printable(box) }
-
-  prove every book in all_books(listed) { is_book_line(book.text) and not book.text.has('\n') }
-  prove every book in all_books(sorted) { is_book_line(book.text) and not book.text.has('\n') }
 }
