@@ -36,8 +36,9 @@ pub fn coin(list: Str) -> Text {
     every at, line in lines { (result.parts('\n')[at] != line) == needs_mark(line) }
   }
 
-  entries = packing_list.entries(list)
-  marks_by_line = new_marks(entries)
+  listed = packing_list.entries(list)
+  spec entries = listed
+  marks_by_line = new_marks(listed)
   prove every at, line in lines { marks_by_line.has(at + 1) == needs_mark(line) } by {
     finds_new_book(entries, lines, at)
   }
@@ -87,7 +88,8 @@ fn filled_in(line: Str, mark: Mark?) -> Text {
 }
 
 // Returns the mark for each entry that has none, by its line number.
-fn new_marks(entries: [Entry]) -> Map<Int, Mark> {
+fn new_marks(take listed: List<Entry>) -> Map<Int, Mark> {
+  spec entries = old listed
   proved require entries.all_distinct(entry => entry.line_number)
   claim if fails {
     any book in entries { cannot_be_marked(book, same_subject(book, entries)) }
@@ -103,7 +105,8 @@ fn new_marks(entries: [Entry]) -> Map<Int, Mark> {
     }
   }
 
-  subjects = entries.group_by(entry => subject_of(entry))
+  // The groups are copies, so the list is freed here.
+  subjects = (take listed).group_by(entry => subject_of(entry))
   var marks_by_line = Map<Int, Mark>()
   for subject, books in subjects {
     invariant every line_number, _ in marks_by_line { has_new_book(entries, line_number) }
@@ -213,6 +216,7 @@ fn marks_for_titles(new_titles: [NewTitle], entries: [Entry]) -> Map<Name, Mark>
   var marks_by_name = lowest_marks(shelf)
   unmarked = each_once(new_titles.filter(title => not marks_by_name.has(title.name)))
   proof no_room_crowds_out(shelf, entries)
+  spec in_use = taken
   coined = coin_on_shelf(unmarked, shelf, taken)
   for at, mark in coined {
     invariant every done in 0..at { marks_by_name.get(unmarked[done].name) == coined[done] }
@@ -220,7 +224,9 @@ fn marks_for_titles(new_titles: [NewTitle], entries: [Entry]) -> Map<Name, Mark>
     marks_by_name[unmarked[at].name] = mark
   }
 
-  proof shelf_stands_for_entries(marks_by_name, new_titles, entries, shelf, unmarked, coined, taken)
+  proof shelf_stands_for_entries(
+    marks_by_name, new_titles, entries, shelf, unmarked, coined, in_use,
+  )
   marks_by_name
 }
 
@@ -270,7 +276,8 @@ fn each_once(take titles: List<NewTitle>) -> List<NewTitle> {
 }
 
 // Returns a mark for each title, and goes through the shelf a gap at a time.
-fn coin_on_shelf(titles: [NewTitle], shelf: [Shelved], in_use: Set<Mark>) -> List<Mark> {
+fn coin_on_shelf(titles: [NewTitle], shelf: [Shelved], take taken: Set<Mark>) -> List<Mark> {
+  spec in_use = old taken
   proved require is_filed(shelf), are_new(titles, shelf)
   claim if fails {
     any title in titles { has_no_room(title.name, shelf) }
@@ -280,7 +287,7 @@ fn coin_on_shelf(titles: [NewTitle], shelf: [Shelved], in_use: Set<Mark>) -> Lis
     result.size == titles.size and are_coined(result, titles, shelf, in_use)
   }
 
-  var coined = List<Mark>(), taken = copy in_use
+  var coined = List<Mark>()
   while coined.size < titles.size {
     // The marks so far are right and are taken, and no title that's left is in one of their gaps.
     invariant coined.size <= titles.size and are_coined(coined, titles, shelf, in_use)
