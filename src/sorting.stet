@@ -12,6 +12,18 @@ pub fn sort_list(list: Str, per_box: Capacity?) -> Text {
     is_permutation(book_lines(result), list.lines().filter(line => is_book_line(line)))
   }
 
+  // They go out in the sorted order, and only reading or repacking can refuse a list.
+  claim if packing_list.parse(list) returns listed {
+    if per_box is some(capacity) {
+      succeeds == (repack(listed, capacity) succeeds)
+        and if succeeds {
+          book_lines(result) == all_books(repack(listed, capacity)).map(book => book.text)
+        }
+    } else {
+      succeeds and book_lines(result) == all_books(sort_each(listed)).map(book => book.text)
+    }
+  }
+
   boxes = packing_list.parse(list)
   sorted = if per_box is some(capacity) { repack(boxes, capacity) } else { sort_each(boxes) }
   prove every box in sorted { is_printable(box) }
