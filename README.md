@@ -77,24 +77,41 @@ line or input that can't be read, and 3 if the output couldn't be written.
 
 ## What's proved, and what's tested
 
-These are proved, for every input:
+These are proved, for every input. The numbers are those of the rules in NOTES.md.
 
-- Call numbers compare part by part, with subject and mark digits as decimal fractions of any length
-  and volumes as whole numbers.
-- Sorting puts the books in that order, and loses and repeats none. With `--per-box`, no box is empty
-  or too full. Keeping copies together, and when it refuses, are only tested.
-- The books that `moves` picks to stay are in order, and no larger set of them is. That its
-  instructions for the other books put the box in order is only tested.
-- Given two neighbors' marks and the marks in use, the new marks are unused, in order and strictly
-  between the two. Alphabetical order, finding the neighbors and the marks in use, and putting each
-  new mark on the right line are only tested.
-- Filling in a mark changes no line that lacks a `?` in its call number.
-- `ranges` succeeds exactly when each box's books all come before the next box's. Then every possible
-  call number fits exactly one label, and each book fits its own box's.
-- Given a box's first book and the last of the box before, the boundary between them is the shortest
-  beginning of that first call number that tells them apart, keeping the collection, the subject's
-  three digits and the volume whole.
+- **Order (1).** Call numbers compare part by part, with subject and mark digits as decimal fractions
+  of any length and volumes as whole numbers.
+- **Sorting (2).** `sort` prints just the book lines that it read, each as many times, from the text
+  that comes in to the text that goes out. Each box's books are in order, and copies keep the order
+  that they had. With `--per-box`, all the books are in order, no box is empty or too full, copies
+  share a box, and a list that can be read is refused exactly when a call number has more copies
+  than a box holds. Where the headings fall, as they're read and printed, is only tested, and so is
+  that new boxes are as full as they can be.
+- **Moves (3).** Making the planned moves, one after another, puts the box in order, and no shorter
+  list of moves does. Turning the plan into printed instructions is only tested.
+- **New marks (4).** A new title's mark is strictly between the marks of its alphabetical neighbors,
+  old or new, among all the list's books in its collection and subject. No other title there has
+  that mark, and nor does a book with no name. New volumes and copies share their title's mark, the
+  lowest if it has several. A list that can be read is only refused if a new book has no title, no
+  letter to file under, or no room for a mark of that letter. The proofs take each book's filing
+  name as given, so alphabetical order itself, and which spellings are one title, are only tested.
+  So is which of the marks that fit is chosen, including its letter.
+- **No renumbering (5).** `coin` prints every line, in its place. A line changes exactly when it's a
+  book that has no mark, and then only by getting its new mark in place of the first `?`.
+- **Ranges (6).** Given a list that can be read, `ranges` succeeds exactly when each box's books all
+  come before those of the next box that has any. Then every possible call number fits exactly one
+  label, each book fits its own box's, and each label is printed beside its own box.
+- **Shortest labels (7).** Each label but the first starts at a beginning of its box's first call
+  number, and the label before it ends there. Cut any shorter, with the collection, the subject's
+  three digits and the volume kept whole, that beginning would let in a book of the box before. Its
+  text is a beginning of the call number's text. The "from" and "before" around it are only tested.
 
-Reading the list and wording the output, including the text of both kinds of label, are only tested.
-The tests compare `moves` with a search of every choice, check new marks on generated shelves, read
-printed range labels back, and take 150,000 books through every command.
+Every proof starts from what a call number's text is read as. That reading is only tested, and so
+are which lists can't be read, the spine labels, the messages, the command line and the exit codes.
+The proofs cover runs that finish, and don't rule out a panic. Indexes, arithmetic and the
+functions' `require` lines are checked at run time, wherever the compiler hasn't proved them.
+
+The tests generate whole lists. They compare what `sort` prints with a plain version, follow the
+printed moves and compare their number with a search, check every new mark and each refusal for lack
+of room, and read printed range labels back and cut them shorter. A script takes 150,000 books
+through every command.
