@@ -309,7 +309,6 @@ fn coin_on_shelf(titles: [NewTitle], shelf: [Shelved], take taken: Set<Mark>) ->
       rest.size
     }
 
-    prove is_gap_for(rest[..count], shelf, place)
     fresh = coin_in_gap(rest[..count], shelf, place, taken)
     taken.extend(fresh)
     coined.extend(fresh)

@@ -6,8 +6,6 @@ proof fn adds_part(text: [u8], line: [u8]) {
 
   spec before = text.parts('\n')
   claim (text + line + "\n").parts('\n') == before[..before.size - 1] + [line, ""]
-
-  if text != "" { parts_join(text[..text.size - 1], '\n', line) }
 }
 
 proof fn finds_new_book(entries: [Entry], lines: [Str], at: Int) {

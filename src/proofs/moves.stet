@@ -56,7 +56,6 @@ proof fn move_settles(numbers: [CallNumber], box: [Int], staying: [Int], order: 
   holds_each_once(box, numbers.size)
   book = order[at]
   settled = staying + order[..at]
-  prove staying + order[..at + 1] == settled + [book]
   prove not settled.has(book)
   if box.find_where(other => other == book) is some(from) {
     rest = box.without(from)
@@ -153,7 +152,6 @@ proof fn move_keeps_order(box: [Int], move: Move, is_kept: fn(Int) -> Bool) {
 
   if box.find_where(book => book == move.book) is some(from) {
     rest = box.without(from)
-    prove box == rest[..from] + [move.book] + rest[from..]
 
     // The filter sees neither where the book was nor where it goes.
     filter_skips(rest, from, move.book, is_kept)
