@@ -51,6 +51,14 @@ test "sort --per-box fills new boxes, and keeps copies together" with scenarios 
   })
 }
 
+test "a book's line that begins and ends with brackets isn't taken for a heading" with scenarios {
+  input = "[Red]\n100 A1\n[599.63] M42 | Mwangi | Camels [large print]"
+  with_tool(() => {
+    expect run_command("sort --per-box 5", input: input)
+      == refused("line 3: expected a box's name in brackets, as in [Box 1]")
+  })
+}
+
 test "moves says where each stray book goes" with scenarios {
   input = """
     [Box 1]
