@@ -18,3 +18,26 @@ test "a damaged list is read or refused" (position: u8, new_char: Char) {
   at = Int(position) % list.size
   _ = parse("{list[..at]}{new_char}{list[at + 1..]}") catch _ { return }
 }
+
+fn in_brackets(text: Str, is_wanted: Bool) -> Text {
+  if is_wanted { "[{text}]" } else { text }
+}
+
+// Joining two files runs a heading and a book together, if the first has no last line ending.
+test "a book is read or refused, whatever brackets are on its line" {
+  subject = in_brackets("599.63", each(false, true))
+  mark = in_brackets("M42", each(false, true))
+  rest = each("", " [v.2]", " | [Mwangi]", " | Mwangi | Camels [2nd ed.]", " | | [Camels [sic]]")
+  line = "{each("", " ", "[Red]", "[Red [old]] ")}{subject} {mark}{rest}{each("", " ", "[Blue]")}"
+  boxes = parse(line) catch refusal {
+    expect refusal.line_number == 1
+    return
+  }
+
+  expect boxes.flat_map(box => box.books).map(book => book.text) == [line]
+}
+
+test "a box's name may have brackets and bars in it" {
+  name = each("Red [old]", "[Red]", "[Red] [Blue]", "Red | Blue")
+  expect parse("[{name}]").map(box => box.name) == [name]
+}
