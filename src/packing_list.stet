@@ -155,7 +155,7 @@ fn parse_line(line: Str, line_number: Int, edit names: Set<Text>) -> Line {
 
   if line.is_blank() { return :blank }
   if line.trim().strip_prefix("[") is some(rest) {
-    if rest.strip_suffix("]") is some(inside) and not inside.is_blank() {
+    if rest.strip_suffix("]") is some(inside) and is_box_name(inside) {
       name = inside.trim()
       if not names.add(name) {
         fail Refusal { line_number, reason: "{name} is listed twice" }
@@ -168,6 +168,19 @@ fn parse_line(line: Str, line_number: Int, edit names: Set<Text>) -> Line {
   }
 
   :book
+}
+
+// A heading's first bracket has to stay open until its last. Otherwise the line may be a book's, as
+// in "[599.63] M42 | Mwangi | Camels [large print]".
+fn is_box_name(inside: Str) -> Bool {
+  var depth = 0
+  for c in inside.bytes {
+    if c == '[' { depth += 1 }
+    if c == ']' { depth -= 1 }
+    if depth < 0 { return false }
+  }
+
+  depth == 0 and not inside.is_blank()
 }
 
 pub fn format(boxes: [BookBox]) -> Text {
