@@ -59,6 +59,13 @@ test "a book's line that begins and ends with brackets isn't taken for a heading
   })
 }
 
+test "a line separator can't hide a book in the title before it" with scenarios {
+  with_tool(() => {
+    expect run_command("spines", input: "599 M4 | Muli | Ants\u{2028}100 A1 | Ali | Bees")
+      == refused("line 1: the line has a line or paragraph separator in it")
+  })
+}
+
 test "moves says where each stray book goes" with scenarios {
   input = """
     [Box 1]
