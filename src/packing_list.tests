@@ -41,3 +41,19 @@ test "a box's name may have brackets and bars in it" {
   name = each("Red [old]", "[Red]", "[Red] [Blue]", "Red | Blue")
   expect parse("[{name}]").map(box => box.name) == [name]
 }
+
+// These are all of Unicode's line breaks.
+test "whatever breaks a line, the book after it is read or the list is refused" {
+  line_break = each("\n", "\r\n", "\r", "\u{b}", "\u{c}", "\u{85}", "\u{2028}", "\u{2029}")
+  first = each("", "[Red]", "100 A1", "100 A1 | Ali", "100 A1 | Ali | Ants")
+  last = each("200 B2", "200 B2 | Bii | Bees [braille]")
+  list = "{first}{line_break}{last}"
+  boxes = parse(list) catch _ {
+    expect not line_break.ends_with("\n")
+    expect entries(list) fails Refusal { line_number: 1, .. }
+    return
+  }
+
+  expect boxes.flat_map(box => box.books).last()?.text == last
+  expect entries(list).last()?.line_number == 2
+}
