@@ -26,8 +26,8 @@ Call numbers and lists:
 - Books with no collection come first, and then the collections alphabetically. A book with no volume
   comes before the volumes that share its mark.
 - Books with the same call number are copies. Sorting keeps their order, and any order of them is right.
-- A list is UTF-8, with no control characters but tabs. No two boxes may have the same name. Books
-  above the first heading are in an unnamed box.
+- A list is UTF-8, with no control characters but tabs, and no Unicode line or paragraph separators.
+- No two boxes may have the same name. Books above the first heading are in an unnamed box.
 - A line that begins with `[` has to be a heading, with nothing after the matching `]`.
 - Lines may end with CR LF, and a list may begin with a byte order mark. Every command, including
   `coin`, ends its lines with LF and prints no such mark.

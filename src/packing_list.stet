@@ -153,6 +153,11 @@ fn parse_line(line: Str, line_number: Int, edit names: Set<Text>) -> Line {
     fail Refusal { line_number, reason: "the line has a control character in it" }
   }
 
+  // So would these, which some editors write for a soft return.
+  if line.contains("\u{2028}") or line.contains("\u{2029}") {
+    fail Refusal { line_number, reason: "the line has a line or paragraph separator in it" }
+  }
+
   if line.is_blank() { return :blank }
   if line.trim().strip_prefix("[") is some(rest) {
     if rest.strip_suffix("]") is some(inside) and is_box_name(inside) {
