@@ -34,6 +34,11 @@ test "a book with no author files under its title" {
   expect marks_for(["599 ? | | The Camel"]) == "C36"
 }
 
+test "the A of A-Z is no article" {
+  expect marks_for(["599 ? | | A-Z of Camels"]) == "A29"
+  expect marks_for(["599 M4 | Muli | Ants", "599 ? | Muli | A-Z of Camels"]) == "M4 M35"
+}
+
 test "a misfiled book only blocks the gap where the marks run backward" {
   shelf = "599 A3 | Adams\n599 Z5 | Baker\n599 C5 | Clark\n599 E9 | Evans\n"
   expect coin(shelf + "599 ? | Davis | Ants") == shelf + "599 D38 | Davis | Ants\n"
