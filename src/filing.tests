@@ -2,6 +2,8 @@ fn name(author: Str, title: Str = "") -> Name {
   name_of(author, title) else panic("it begins with a letter")
 }
 
+fn letter_for(title: Str) -> Text { "{Char(name("", title).suggested_mark().initial)}" }
+
 test "these books are in alphabetical order" {
   books = [
     name("ʿAbdi"),
@@ -20,6 +22,21 @@ test "these books are in alphabetical order" {
     name("Smithe"),
   ]
   for at in 1..books.size { expect books[at - 1] < books[at] }
+}
+
+test "a title files under its first letter, unless its first word is an article" {
+  opening = each("", " ", "“", "...")
+  (word, letter) = each(("A", "A"), ("a", "A"), ("An", "A"), ("The", "T"), ("THE", "T"))
+  sign = each("-", "–", ".", ". ", ", ", "+ ", "/", "&", ": ", "’ ", "” ")
+  expect letter_for("{opening}{word}{sign}Zebra") == letter
+  expect letter_for("{opening}{word}{each(" ", "\u{a0}", "  “")}Zebra") == "Z"
+  expect letter_for("{opening}{word}") == letter
+}
+
+test "a word that only looks like an article isn't dropped" {
+  expect letter_for(each("À la carte", "Án mạng", "A - Z of Camels", "A & E")) == "A"
+  expect letter_for(each("Thé vert", "Thế giới", "The ?")) == "T"
+  expect letter_for("The £ in Your Pocket") == "I"
 }
 
 test "only case and spacing may differ between two spellings of a title" {
