@@ -17,7 +17,7 @@ Name is Ordered
 // Returns none unless the book files under a letter from A to Z, as marks do.
 pub fn name_of(author: Str, title: Str) -> Name? {
   (surname, forenames) = author.cut(',')
-  title_key = without_article(key(title))
+  title_key = key(without_article(title))
   heading = if author.is_blank() { title_key } else { key(surname) }
   if heading.get(0) is not some('a'..='z') { return none }
 
@@ -36,12 +36,27 @@ const apostrophes: List<Text> = ["'", "‘", "’", "ʻ", "ʼ", "ʾ", "ʿ"]
 fn key(text: Str) -> Text {
   var folded = text_search.fold(text)
   for apostrophe in apostrophes { folded = folded.replace(apostrophe, "") }
-  words = unicode.split_where(folded, c => c.is_space() or unicode.is_punctuation_or_symbol(c))
-  words.filter(word => not word.is_empty()).join(" ")
+  unicode.split_where(folded, is_space_or_sign).filter(word => not word.is_empty()).join(" ")
 }
 
-fn without_article(title: Str) -> Text {
-  if title.cut(' ') is ("a" | "an" | "the", some(rest)) { rest } else { title }
+fn is_space_or_sign(c: Char) -> Bool { c.is_space() or unicode.is_punctuation_or_symbol(c) }
+
+fn has_words(text: Str) -> Bool { not unicode.trim_where(text, is_space_or_sign).is_empty() }
+
+// This needs the title's accents and punctuation, since "À la carte" and "A-Z" have no article.
+fn without_article(title: Str) -> Str {
+  (first, rest) = next_word(unicode.split_prefix_where(title, is_space_or_sign).1)
+  is_article = match first.lower_ascii() {
+    "a" => has_words(next_word(rest).0)  // It's just a letter in "A - Z" and "A & E".
+    "an" | "the" => has_words(rest)
+    else => false
+  }
+
+  if is_article { rest } else { title }
+}
+
+fn next_word(text: Str) -> (Str, Str) {
+  unicode.split_prefix_where(unicode.trim(text), c => not c.is_space())
 }
 
 // The letter that the book files under, as a capital.
