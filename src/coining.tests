@@ -26,6 +26,16 @@ test "volumes and copies share a mark, and an author's other titles don't" {
   ]) == "M4 M4 M85 M85 M35"
 }
 
+test "a volume shares its title's mark, whichever apostrophe was typed" {
+  expect marks_for([
+    "599 N3 | Ngala | Ants",
+    "599 N4 v.1 | Ng'ang'a | Camel's Tale",
+    "599 ? v.2 | Ng´ang´a | Camel's Tale",
+    "599 ? v.3 | Ng'ang'a | Camel’s Tale",
+    "599 ? | Ng`ang`a | Zebras",
+  ]) == "N3 N4 N4 N4 N43"
+}
+
 test "a book with no name keeps its mark to itself, and is nobody's neighbor" {
   expect marks_for(["599 M85", "599 A5 | Абай", "599 ? | Muli | Lions"]) == "M85 A5 M87"
 }
