@@ -45,6 +45,35 @@ test "only case and spacing may differ between two spellings of a title" {
   expect name("Ali", "A Camel") != name("Ali", "The Camel")
 }
 
+test "every kind of apostrophe is the same, wherever it is" {
+  apostrophe = each([
+    "‘",
+    "’",
+    "‛",
+    "`",
+    "´",
+    "′",
+    "\u{2035}",
+    "＇",
+    "ʹ",
+    "ʻ",
+    "ʼ",
+    "ʽ",
+    "ʾ",
+    "ʿ",
+    "ˈ",
+    "ˊ",
+    "\u{02cb}",
+    "ꞌ",
+    "Ꞌ",
+  ])
+  author = each("Ng'ang'a, Ann", "'Abdi", "Ali, Sa'id", "")
+  title = each("Camel's Tale", "'The Camel'", "Camels' Tales")
+  expect name(author.replace("'", apostrophe), title.replace("'", apostrophe))
+    == name(author, title)
+  expect name("Ng{apostrophe}ang{apostrophe}a") == name("Nganga")
+}
+
 test "a book that doesn't file under a letter has no name" {
   expect name_of(each("", "Толстой", "50 Cent", "?"), "101 Camels") is none
   expect name_of("", "") is none
