@@ -44,10 +44,12 @@ Marks:
 - Books file by the author up to any comma, then the rest of the author, then the title. A book with
   no author files under its title. Filing goes word by word, and ignores case, accents, punctuation
   and a title's opening "A", "An" or "The".
-- Such an article has no accent, and a space comes right after it. "A-Z", "A - Z", "A. A. Milne" and
+- An apostrophe of any kind joins two parts of a word, and other punctuation separates words.
+- A title's article has no accent, and a space comes right after it. "A-Z", "A - Z", "A. A. Milne" and
   "À la carte" all file under A.
 - A new book with the same author and title as another is a volume or a copy, and shares its mark,
-  or the lowest if the title has several. Here only the title's case and spacing may differ.
+  or the lowest if the title has several. Here the title may differ only in case, spacing and
+  the kind of apostrophe.
 - A new book needs a title, and has to file under a letter from A to Z. A marked book that doesn't
   file under one is nobody's neighbor, but its mark is never given out.
 - A new mark begins with the letter that the book files under. If its neighbors leave no room for

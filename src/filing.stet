@@ -2,6 +2,7 @@
 import text_search
 import unicode
 import ./call_number { Initial, Mark }
+import ./typing
 
 // Books are in alphabetical order when their names are in order, and two books with the same name
 // are volumes or copies of one title.
@@ -15,7 +16,9 @@ pub type Name {
 Name is Ordered
 
 // Returns none unless the book files under a letter from A to Z, as marks do.
-pub fn name_of(author: Str, title: Str) -> Name? {
+pub fn name_of(typed_author: Str, typed_title: Str) -> Name? {
+  author = typing.normalize(typed_author)
+  title = typing.normalize(typed_title)
   (surname, forenames) = author.cut(',')
   title_key = key(without_article(title))
   heading = if author.is_blank() { title_key } else { key(surname) }
@@ -29,13 +32,9 @@ pub fn name_of(author: Str, title: Str) -> Name? {
   }
 }
 
-// These include the letters that romanized Arabic, Amharic and Uzbek names use for a glottal stop.
-const apostrophes: List<Text> = ["'", "‘", "’", "ʻ", "ʼ", "ʾ", "ʿ"]
-
 // Text files word by word, whatever its case, accents and punctuation.
 fn key(text: Str) -> Text {
-  var folded = text_search.fold(text)
-  for apostrophe in apostrophes { folded = folded.replace(apostrophe, "") }
+  folded = text_search.fold(text).replace("'", "")
   unicode.split_where(folded, is_space_or_sign).filter(word => not word.is_empty()).join(" ")
 }
 

@@ -39,7 +39,7 @@ test "a word that only looks like an article isn't dropped" {
   expect letter_for("The £ in Your Pocket") == "I"
 }
 
-test "only case and spacing may differ between two spellings of a title" {
+test "case and spacing may differ between two spellings of a title, but not its words or signs" {
   expect name("Ngũgĩ, J.", "Weep  Not") == name("NGUGI,J", "weep not")
   expect name("Ali", "C") != name("Ali", "C++")
   expect name("Ali", "A Camel") != name("Ali", "The Camel")
