@@ -36,6 +36,15 @@ test "a volume shares its title's mark, whichever apostrophe was typed" {
   ]) == "N3 N4 N4 N4 N43"
 }
 
+test "a character that can't be seen doesn't move a book or split a set" {
+  expect marks_for(["599 M2 | \u{200b}Muli | Ants", "599 ? | Mbiti | Lions"]) == "M2 M15"
+  expect marks_for([
+    "599 M4 v.1 | Muli | Lions: A Life",
+    "599 ? v.2 | Muli | Lions: A Life\u{200e}",
+    "599 ? v.3 | Muli | Lions : A Life",
+  ]) == "M4 M4 M4"
+}
+
 test "a book with no name keeps its mark to itself, and is nobody's neighbor" {
   expect marks_for(["599 M85", "599 A5 | Абай", "599 ? | Muli | Lions"]) == "M85 A5 M87"
 }
