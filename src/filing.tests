@@ -1,3 +1,5 @@
+import ./samples { Piece }
+
 fn name(author: Str, title: Str = "") -> Name {
   name_of(author, title) else panic("it begins with a letter")
 }
@@ -72,6 +74,19 @@ test "every kind of apostrophe is the same, wherever it is" {
   expect name(author.replace("'", apostrophe), title.replace("'", apostrophe))
     == name(author, title)
   expect name("Ng{apostrophe}ang{apostrophe}a") == name("Nganga")
+}
+
+test "names that look the same are the same" (author: List<Piece>, title: List<Piece>) {
+  (plain_author, odd_author) = samples.typed_twice(author)
+  (plain_title, odd_title) = samples.typed_twice(title)
+  expect name_of(odd_author, odd_title) == name_of(plain_author, plain_title)
+}
+
+test "a title is the same in capitals, and with any spaces around its signs" (pieces: List<Piece>) {
+  title = "Camels " + samples.typed_twice(pieces).0
+  expect name("Ali", title.replace(":", each(" :", ": ", " : "))) == name("Ali", title)
+  expect name("Ali", unicode.upper(title)) == name("Ali", title)
+  expect name("Ali", "İki {title}") == name("Ali", "iki {title}")
 }
 
 test "a book that doesn't file under a letter has no name" {

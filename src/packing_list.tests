@@ -1,3 +1,5 @@
+import ./samples { Piece }
+
 test "books belong to the heading above them" {
   boxes = parse("100 A1\n\n[ Box 1 ]\n200 B2 | Bii\n300 C3 | | A | B\n[Spare]")
   expect boxes.map(box => box.name) == [none, "Box 1", "Spare"]
@@ -56,4 +58,10 @@ test "whatever breaks a line, the book after it is read or the list is refused" 
 
   expect boxes.flat_map(box => box.books).last()?.text == last
   expect entries(list).last()?.line_number == 2
+}
+
+test "no two boxes have names that look the same" (pieces: List<Piece>) {
+  (plain, odd) = samples.typed_twice(pieces)
+  expect parse("[Box {plain}]\n[Box {odd}]") fails Refusal { line_number: 2, .. }
+  expect parse("[Box {odd}]\n[Box {plain} 2]").size == 2
 }

@@ -55,3 +55,45 @@ fn add_books(edit lines: List<Text>, samples: [Sample]) -> List<ListedBook> {
 
   books
 }
+
+// A reader can't tell the two spellings on a line apart.
+const lookalikes: List<(Text, Text)> = [
+  ("m", "m"),
+  ("the ", "the\u{a0}"),
+  ("ũ", "u\u{303}"),
+  ("й", "и\u{306}"),
+  ("한", "\u{1112}\u{1161}\u{11ab}"),
+  ("ı", "ı"),
+  ("ß", "ß"),
+  ("'", "’"),
+  (", ", ",  "),
+  (":", ":"),
+]
+
+const invisibles: List<Text> = [
+  "",
+  "\u{ad}",
+  "\u{200b}",
+  "\u{200d}",
+  "\u{200e}",
+  "\u{202c}",
+  "\u{2060}",
+  "\u{fe0f}",
+  "\u{feff}",
+]
+
+pub type Lookalike = Int where 0 <= it < 10
+pub type Invisible = Int where 0 <= it < 9
+pub data Piece { lookalike: Lookalike, before: Invisible, after: Invisible }
+
+// Returns the same text twice, typed in different ways.
+pub fn typed_twice(pieces: [Piece]) -> (Text, Text) {
+  var plain = "", odd = ""
+  for piece in pieces {
+    (usual, unusual) = lookalikes[piece.lookalike]
+    plain.add(usual)
+    odd.add("{invisibles[piece.before]}{unusual}{invisibles[piece.after]}")
+  }
+
+  (plain, odd)
+}
