@@ -28,6 +28,8 @@ Call numbers and lists:
 - Books with the same call number are copies. Sorting keeps their order, and any order of them is right.
 - A list is UTF-8, with no control characters but tabs, and no Unicode line or paragraph separators.
 - No two boxes may have the same name. Books above the first heading are in an unnamed box.
+- In an author, a title or a box's name, invisible characters don't count. Nor does the kind of space
+  or apostrophe, or whether an accent was typed apart from its letter.
 - A line that begins with `[` has to be a heading, with nothing after the matching `]`.
 - Lines may end with CR LF, and a list may begin with a byte order mark. Every command, including
   `coin`, ends its lines with LF and prints no such mark.
@@ -48,8 +50,8 @@ Marks:
 - A title's article has no accent, and a space comes right after it. "A-Z", "A - Z", "A. A. Milne" and
   "À la carte" all file under A.
 - A new book with the same author and title as another is a volume or a copy, and shares its mark,
-  or the lowest if the title has several. Here the title may differ only in case, spacing and
-  the kind of apostrophe.
+  or the lowest if the title has several. Here the title's accents and punctuation count, but its
+  case and spacing don't.
 - A new book needs a title, and has to file under a letter from A to Z. A marked book that doesn't
   file under one is nobody's neighbor, but its mark is never given out.
 - A new mark begins with the letter that the book files under. If its neighbors leave no room for

@@ -6,6 +6,7 @@ import ./call_number { Mark, Subject }
 import ./filing { Name }
 import ./marks { Gap }
 import ./packing_list { Entry, Refusal }
+import ./typing
 
 // A book that has its mark, and one that needs one.
 data Shelved { name: Name, mark: Mark, line_number: Int }
@@ -327,13 +328,13 @@ fn shelved(entry: Entry) -> Shelved? {
 }
 
 fn new_title(entry: Entry) -> NewTitle {
-  claim fails == (entry.title.is_blank() or name_of(entry) is none)
+  claim fails == (typing.looks_blank(entry.title) or name_of(entry) is none)
   claim if succeeds {
     result.line_number == entry.line_number and result.name == name_of(entry)
   }
 
   line_number = entry.line_number
-  if entry.title.is_blank() {
+  if typing.looks_blank(entry.title) {
     fail Refusal {
       line_number,
       reason: "a new book needs a title, as in 599.63 ? | Author | Title",

@@ -78,7 +78,13 @@ test "two gaps that overlap on a misfiled shelf don't give out the same mark" {
 
 test "a new book needs a title and a letter to file under" {
   expect coin(
-    each("599 ?", "599 ? | Muli", "599 ? | Абай | Ants", "599 ? | | 101 Ants")
+    each(
+      "599 ?",
+      "599 ? | Muli",
+      "599 ? | Muli | \u{200e}",
+      "599 ? | Абай | Ants",
+      "599 ? | | 101 Ants",
+    )
   ) fails Refusal { line_number: 1, .. }
 }
 

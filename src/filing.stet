@@ -21,15 +21,29 @@ pub fn name_of(typed_author: Str, typed_title: Str) -> Name? {
   title = typing.normalize(typed_title)
   (surname, forenames) = author.cut(',')
   title_key = key(without_article(title))
-  heading = if author.is_blank() { title_key } else { key(surname) }
+  heading = if author.is_empty() { title_key } else { key(surname) }
   if heading.get(0) is not some('a'..='z') { return none }
 
   Name {
     heading,
     forenames: key(forenames else ""),
     title: title_key,
-    spelling: unicode.name_key(unicode.words(title).join(" ")),
+    spelling: spelling_of(title),
   }
+}
+
+// The title in lower case, with no spaces beside its punctuation.
+fn spelling_of(title: Str) -> Text {
+  var spelling = "", needs_space = false
+  for word in unicode.words(unicode.name_key(title)) {
+    (signs, _) = unicode.split_prefix_where(word, is_space_or_sign)
+    if needs_space and signs.is_empty() { spelling.push(' ') }
+    spelling.add(word)
+    needs_space = unicode.split_suffix_where(word, is_space_or_sign).1.is_empty()
+  }
+
+  // Turkish pairs I with ı and İ with i, so all four are one letter here.
+  spelling.replace("ı", "i").replace("i\u{307}", "i")
 }
 
 // Text files word by word, whatever its case, accents and punctuation.

@@ -18,6 +18,8 @@ test "these books are in alphabetical order" {
     name("Smith, Ann"),
     name("smith, ann", "The Ant"),
     name("Smith, Ann", "Bees"),
+    name("Smith, Ann", "C Primer"),
+    name("Smith, Ann", "C++ Primer"),
     name("Smith, Ann", "A Zebra"),
     name("Smith, Zoe"),
     name("Smith-Jones, Ann"),

@@ -42,7 +42,7 @@ pub spec fn suits_old_books(name: Name, mark: Mark, subject: [Entry]) -> Bool {
 pub spec fn cannot_be_marked(book: Entry, subject: [Entry]) -> Bool {
   if book.number.mark is not none { return false }
   name = name_of(book) else return true
-  book.title.is_blank() or is_crowded_out(name, subject)
+  typing.looks_blank(book.title) or is_crowded_out(name, subject)
 }
 
 pub spec fn is_crowded_out(name: Name, subject: [Entry]) -> Bool {

@@ -5,6 +5,7 @@
 part proofs/packing_list
 
 import ./call_number { CallNumber, Draft }
+import ./typing
 
 // `text` is the book's whole line, which is printed again as it was written.
 pub data Book { line_number: Int, text: Text, number: CallNumber }
@@ -162,7 +163,7 @@ fn parse_line(line: Str, line_number: Int, edit names: Set<Text>) -> Line {
   if line.trim().strip_prefix("[") is some(rest) {
     if rest.strip_suffix("]") is some(inside) and is_box_name(inside) {
       name = inside.trim()
-      if not names.add(name) {
+      if not names.add(typing.normalize(name)) {
         fail Refusal { line_number, reason: "{name} is listed twice" }
       }
 
@@ -185,7 +186,7 @@ fn is_box_name(inside: Str) -> Bool {
     if depth < 0 { return false }
   }
 
-  depth == 0 and not inside.is_blank()
+  depth == 0 and not typing.looks_blank(inside)
 }
 
 pub fn format(boxes: [BookBox]) -> Text {

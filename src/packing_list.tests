@@ -11,7 +11,16 @@ test "a list from Windows reads the same" {
 }
 
 test "a bad line is refused by its number" {
-  line = each("[Box 2", "[ ]", "[Box 1]", "100 | Ali", "| Ali", "100 A1 | Ali\r200 B2", "[\u{1b}c]")
+  line = each(
+    "[Box 2",
+    "[ ]",
+    "[\u{200e}]",
+    "[Box 1]",
+    "100 | Ali",
+    "| Ali",
+    "100 A1 | Ali\r200 B2",
+    "[\u{1b}c]",
+  )
   expect parse("[Box 1]\n\n{line}\n") fails Refusal { line_number: 3, .. }
 }
 

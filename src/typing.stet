@@ -1,13 +1,23 @@
 // Evens out the different ways that people and their editors type the same text.
+import unicode
 
-// Returns the text with only plain apostrophes. Names are compared and filed in this form.
+// Returns the text with single spaces, plain apostrophes, accents joined to their letters and no
+// invisible characters. Names are compared and filed in this form.
 pub fn normalize(text: Str) -> Text {
-  var plain = ""
+  var visible = ""
   for c in text.chars {
-    plain.push_char(if is_apostrophe(c) { '\'' } else { c })
+    if is_apostrophe(c) {
+      visible.push('\'')
+    } else if not unicode.is_default_ignorable(c) {
+      visible.push_char(c)
+    }
   }
 
-  plain
+  unicode.nfc(unicode.words(visible).join(" "))
+}
+
+pub fn looks_blank(text: Str) -> Bool {
+  text.chars.all(c => c.is_space() or unicode.is_default_ignorable(c))
 }
 
 fn is_apostrophe(c: Char) -> Bool {
