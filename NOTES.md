@@ -8,6 +8,17 @@
   shortest beginning of a box's first call number that keeps those three parts whole.
 - **Do an author's titles share one mark?** We assume that each title gets its own. So a new title
   that belongs between two books with the same mark is refused, and the librarian writes its mark.
+- **Which mark does a new copy get, if its title's volumes have different ones?** We assume the
+  lowest. So with M4 v.1 and M5 v.2, a second copy of volume 2 becomes M4 v.2, apart from the first.
+- **Should a marked book with no Latin name hold up coining?** We assume not. One with no author or
+  title, or with a name such as Мули or Þór, is passed over, so a new mark may be on its wrong side.
+- **Does "A is for Africa" file under A?** We can't tell that A from an article, so it files under I.
+- **Are "Lions: A Life" and "Lions - A Life" one title?** We assume not, as with C and C++, so each
+  gets its own mark.
+- **May marks grow long?** We assume so. Titles that are coined one run at a time, always at the same
+  end of a gap, gain a digit for every three or so. Coining them in one run keeps them short.
+- **Are `[Box 1]` and `[box 1]` two boxes?** We assume so. `[Unnamed box]` is allowed too, though it
+  prints just like the box with no heading.
 
 ## Rules that must always hold
 1. Digits in subject numbers and author marks sort as decimal fractions, and volumes as whole
@@ -54,7 +65,7 @@ Marks:
   case and spacing don't.
 - A new book needs a title, and has to file under a letter from A to Z. A marked book that doesn't
   file under one is nobody's neighbor, but its mark is never given out.
-- A new mark begins with the letter that the book files under. If its neighbors leave no room for
-  such a mark, the list is refused, and the message names them.
+- A new mark is the letter that the book files under, and at least one digit. If its neighbors leave
+  no room for such a mark, the list is refused, and the message names them.
 - A new mark follows a simplified Library of Congress Cutter table if that fits, and otherwise stays
   close to it.

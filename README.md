@@ -90,12 +90,13 @@ These are proved, for every input. The numbers are those of the rules in NOTES.m
 - **Moves (3).** Making the planned moves, one after another, puts the box in order, and no shorter
   list of moves does. Turning the plan into printed instructions is only tested.
 - **New marks (4).** A new title's mark is strictly between the marks of its alphabetical neighbors,
-  old or new, among all the list's books in its collection and subject. No other title there has
-  that mark, and nor does a book with no name. New volumes and copies share their title's mark, the
-  lowest if it has several. A list that can be read is only refused if a new book has no title, no
-  letter to file under, or no room for a mark of that letter. The proofs take each book's filing
-  name as given, so alphabetical order itself, and which spellings are one title, are only tested.
-  So is which of the marks that fit is chosen, including its letter.
+  old or new, in its collection and subject. Only books that file under a letter from A to Z count
+  as neighbors, but no other title there has that mark, even one with no name. New volumes and
+  copies share their title's mark, the lowest if it has several. A list that can be read is only
+  refused if a new book has no title, no letter to file under, or no room for a mark of that letter.
+  The proofs take each book's filing name as given, so alphabetical order itself, and which
+  spellings are one title, are only tested. So is which of the marks that fit is chosen, including
+  its letter.
 - **No renumbering (5).** `coin` prints every line, in its place. A line changes exactly when it's a
   book that has no mark, and then only by getting its new mark in place of the first `?`.
 - **Ranges (6).** Given a list that can be read, `ranges` succeeds exactly when each box's books all
@@ -108,10 +109,13 @@ These are proved, for every input. The numbers are those of the rules in NOTES.m
 
 Every proof starts from what a call number's text is read as. That reading is only tested, and so
 are which lists can't be read, the spine labels, the messages, the command line and the exit codes.
+To the proofs, a book is any line that isn't blank and doesn't begin with `[`. That a book can't
+pass for a heading, or hide behind a stray line break, is only tested.
+
 The proofs cover runs that finish, and don't rule out a panic. Indexes, arithmetic and the
 functions' `require` lines are checked at run time, wherever the compiler hasn't proved them.
 
 The tests generate whole lists. They compare what `sort` prints with a plain version, follow the
 printed moves and compare their number with a search, check every new mark and each refusal for lack
-of room, and read printed range labels back and cut them shorter. A script takes 150,000 books
-through every command.
+of room, and read printed range labels back and cut them shorter. Others type each name in two
+ways, and expect it to file the same. A script takes 150,000 books through every command.
