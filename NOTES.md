@@ -1,24 +1,10 @@
 # Notes
 
 ## Open questions about the spec
-- **Must a subject number have three digits before its point?** We assume Dewey's three. `92` is
-  refused, since it might mean 092 or 920.
-- **May a collection, a subject's three digits or a volume be cut short on a box label?** We assume
-  not. `J 6` would be shorter than `J 612`, but a packer could read it as 006. A label is the
-  shortest beginning of a box's first call number that keeps those three parts whole.
-- **Do an author's titles share one mark?** We assume that each title gets its own. So a new title
-  that belongs between two books with the same mark is refused, and the librarian writes its mark.
-- **Which mark does a new copy get, if its title's volumes have different ones?** We assume the
-  lowest. So with M4 v.1 and M5 v.2, a second copy of volume 2 becomes M4 v.2, apart from the first.
-- **Should a marked book with no Latin name hold up coining?** We assume not. One with no author or
-  title, or with a name such as Мули or Þór, is passed over, so a new mark may be on its wrong side.
-- **Does "A is for Africa" file under A?** We can't tell that A from an article, so it files under I.
-- **Are "Lions: A Life" and "Lions - A Life" one title?** We assume not, as with C and C++, so each
-  gets its own mark.
-- **May marks grow long?** We assume so. Titles that are coined one run at a time, always at the same
-  end of a gap, gain a digit for every three or so. Coining them in one run keeps them short.
-- **Are `[Box 1]` and `[box 1]` two boxes?** We assume so. `[Unnamed box]` is allowed too, though it
-  prints just like the box with no heading.
+- **Does a border that "stays as written" keep its case and idle zeros?** We assume so, since that's
+  what is on the box. `before j 599.630` is printed again just like that.
+- **Does `from 600, before 600` run backward?** We assume so, and refuse it. A box that's meant to
+  hold nothing is labeled `empty`.
 
 ## Rules that must always hold
 1. Digits in subject numbers and author marks sort as decimal fractions, and volumes as whole
@@ -28,17 +14,26 @@
 4. A new mark falls strictly between its alphabetical neighbors, and is no other title's mark.
 5. Coining a mark never renumbers a book.
 6. Each distinct call number fits exactly one box label, and each book fits its own box's.
-7. A box label can't be cut shorter and still tell its box from the one before.
+7. A new or shifted border can't be cut shorter and still tell its box from the one before. With
+   `--labels`, a border that still divides the books rightly stays as written.
+8. With `--labels`, `sort`, `moves` and `ranges` describe one repacking. It loses and repeats no
+   book, and rule 6 holds of its labels.
+9. A repacking leaves no box overfull, and no allowed packing changes fewer labels. If every box has
+   room, no label changes.
+10. Following a repacking's moves gives each box the books that `sort` prints for it, in order.
 
 ## Other rules that a user would notice
 Call numbers and lists:
 - Case and zeros that add no value don't count: `j 599.630 m420 v.02` is `J 599.63 M42 v.2`. Sorted
   lists, moves and spines keep the list's own spelling.
+- A subject number has three digits before its point. `92` is refused, since it might mean 092 or 920.
 - Books with no collection come first, and then the collections alphabetically. A book with no volume
   comes before the volumes that share its mark.
 - Books with the same call number are copies. Sorting keeps their order, and any order of them is right.
 - A list is UTF-8, with no control characters but tabs, and no Unicode line or paragraph separators.
-- No two boxes may have the same name. Books above the first heading are in an unnamed box.
+- No two boxes may have the same name, but case counts, so `[Box 1]` and `[box 1]` are two boxes.
+- Books above the first heading are in an unnamed box. `[Unnamed box]` is allowed too, though it
+  prints just like that one.
 - In an author, a title or a box's name, invisible characters don't count. Nor does the kind of space
   or apostrophe, or whether an accent was typed apart from its letter.
 - A line that begins with `[` has to be a heading, with nothing after the matching `]`.
@@ -47,25 +42,54 @@ Call numbers and lists:
 - A command stops at one mistake, and then prints nothing but the message.
 
 Boxes:
-- `sort --per-box` names its boxes Box 1, Box 2 and so on. It closes a box early to keep copies
-  together, and refuses a call number with more copies than a box holds.
-- `ranges` takes the boxes in the order listed, and refuses any that overlap or share a call number.
-  An empty box gets no range.
+- Without `--labels`, `sort --per-box` names its boxes Box 1, Box 2 and so on, and closes a box early
+  to keep copies together.
+- `--per-box` refuses a call number with more copies than a box holds.
+- Without `--labels`, `ranges` takes the boxes in the order listed, and refuses any that overlap or
+  share a call number. An empty box gets no range.
+- A border never cuts short a collection, a subject's three digits or a volume. A packer could read
+  `J 6` as 006.
+
+Labels that are on the boxes (`--labels`):
+- LABELS is text of the same kind as a list. A box's name ends at its line's last colon, and has to
+  be one that a heading could have. Names match as they do in a list.
+- Blank lines, extra spaces, and a border's case and idle zeros don't count. The words around the
+  borders are in lower case, as `ranges` prints them.
+- A line that isn't a label is refused, and so are a repeated name, and ranges that leave a gap,
+  overlap, run backward or don't cover every call number. The first may be `from 000`, since nothing
+  comes before that. A file with only spares, or no labels, covers nothing.
+- Books above the first heading count as listed under `Unnamed box`, along with any under that heading.
+- A heading that LABELS lacks is a pile to put away. A labeled box that the list lacks has no books yet.
+- With `--per-box`, borders may shift and spares may be used. Boxes keep their names and order, none
+  is added, copies share a box, and a box whose label changes is never left empty.
+- Of those packings, the one chosen changes the fewest labels, then takes the fewest books out of the
+  labeled boxes that they're listed in, and then has the most books in the first box, the second, and
+  so on. If there is none, the refusal gives the least number of boxes that would do.
+- A spare sits on the border between its neighbors. If it's used, that border stays on whichever side
+  of it still divides the books rightly.
+- `sort` prints every labeled box under its heading, and no piles. `moves` prints the books to take
+  out, then each box's moves, and then the labels that change.
 
 Marks:
+- Each title gets its own mark, even by the same author. A new title that belongs between two books
+  with the same mark is refused, and the librarian writes its mark.
 - A title's neighbors are the books with the same collection and subject number, in any box.
 - Books file by the author up to any comma, then the rest of the author, then the title. A book with
   no author files under its title. Filing goes word by word, and ignores case, accents, punctuation
   and a title's opening "A", "An" or "The".
 - An apostrophe of any kind joins two parts of a word, and other punctuation separates words.
 - A title's article has no accent, and a space comes right after it. "A-Z", "A - Z", "A. A. Milne" and
-  "À la carte" all file under A.
+  "À la carte" all file under A. "A is for Africa" files under I.
 - A new book with the same author and title as another is a volume or a copy, and shares its mark,
-  or the lowest if the title has several. Here the title's accents and punctuation count, but its
-  case and spacing don't.
+  or the lowest if the title has several. So with M4 v.1 and M5 v.2, a second copy of volume 2 becomes
+  M4 v.2. Here the title's accents and punctuation count, but its case and spacing don't, so
+  "Lions: A Life" and "Lions - A Life" are two titles.
 - A new book needs a title, and has to file under a letter from A to Z. A marked book that doesn't
-  file under one is nobody's neighbor, but its mark is never given out.
+  file under one, such as Мули or Þór, doesn't hold up coining. It's nobody's neighbor, so a new mark
+  may be on its wrong side, but its own mark is never given out.
 - A new mark is the letter that the book files under, and at least one digit. If its neighbors leave
   no room for such a mark, the list is refused, and the message names them.
 - A new mark follows a simplified Library of Congress Cutter table if that fits, and otherwise stays
   close to it.
+- Marks may grow long. Titles that are coined one run at a time, always at the same end of a gap, gain
+  a digit for every three or so. Coining them in one run keeps them short.
