@@ -149,16 +149,7 @@ fn parse_line(line: Str, line_number: Int, edit names: Set<Text>) -> Line {
   claim if succeeds { (result is :book) == is_book_line(line) }
   claim if succeeds and result is :heading(name) and not line.has('\n') { not name.has('\n') }
 
-  // A stray carriage return would hide the books after it in this one's title.
-  if line.split('\t').any(part => part.has_controls()) {
-    fail Refusal { line_number, reason: "the line has a control character in it" }
-  }
-
-  // So would these, which some editors write for a soft return.
-  if line.contains("\u{2028}") or line.contains("\u{2029}") {
-    fail Refusal { line_number, reason: "the line has a line or paragraph separator in it" }
-  }
-
+  check_characters(line, line_number)
   if line.is_blank() { return :blank }
   if line.trim().strip_prefix("[") is some(rest) {
     if rest.strip_suffix("]") is some(inside) and is_box_name(inside) {
@@ -176,9 +167,21 @@ fn parse_line(line: Str, line_number: Int, edit names: Set<Text>) -> Line {
   :book
 }
 
+pub fn check_characters(line: Str, line_number: Int) {
+  // A stray carriage return would hide the books after it in this one's title.
+  if line.split('\t').any(part => part.has_controls()) {
+    fail Refusal { line_number, reason: "the line has a control character in it" }
+  }
+
+  // So would these, which some editors write for a soft return.
+  if line.contains("\u{2028}") or line.contains("\u{2029}") {
+    fail Refusal { line_number, reason: "the line has a line or paragraph separator in it" }
+  }
+}
+
 // A heading's first bracket has to stay open until its last. Otherwise the line may be a book's, as
 // in "[599.63] M42 | Mwangi | Camels [large print]".
-fn is_box_name(inside: Str) -> Bool {
+pub fn is_box_name(inside: Str) -> Bool {
   var depth = 0
   for c in inside.bytes {
     if c == '[' { depth += 1 }

@@ -117,6 +117,13 @@ fn divide(left: BookBox, right: BookBox) -> CallNumber {
 const least_subject = Subject { class: 0, decimals: "" }
 const least_mark = Mark { initial: 'A', digits: "" }
 
+pub const least_number = CallNumber {
+  collection: "",
+  subject: least_subject,
+  mark: least_mark,
+  volume: no_volume,
+}
+
 // Returns the shortest beginning of `first` that comes after `last`.
 pub fn boundary(last: CallNumber, first: CallNumber) -> CallNumber {
   require last < first
@@ -162,13 +169,30 @@ pub spec fn begins_with(whole: CallNumber, part: CallNumber) -> Bool {
 
 pub Label is Shown {
   fn text(self) -> Text {
-    match (@start, @end) {
-      (none, none) => "all call numbers"
-      (none, some(end)) => "before {boundary_text(end)}"
-      (some(start), some(end)) => "from {boundary_text(start)}, before {boundary_text(end)}"
-      (some(start), none) => "from {boundary_text(start)}"
-    }
+    wording(@start.map(start => boundary_text(start)), @end.map(end => boundary_text(end)))
   }
+}
+
+// What a label says, given the text of its boundaries.
+pub fn wording(start: Text?, end: Text?) -> Text {
+  match (start, end) {
+    (none, none) => "all call numbers"
+    (none, some(high)) => "before {high}"
+    (some(low), some(high)) => "from {low}, before {high}"
+    (some(low), none) => "from {low}"
+  }
+}
+
+// Reads a boundary, and fills in what it leaves off.
+pub fn parse_boundary(words: [Str]) -> CallNumber? {
+  has_collection = (try words.first()).bytes.all(c => c.is_letter())
+  left_off = match words.size - if has_collection { 1 } else { 0 } {
+    0 => "{least_subject} {least_mark}"
+    1 => "{least_mark}"
+    else => ""
+  }
+
+  call_number.parse("{words.join(" ")} {left_off}") catch _ { return none }
 }
 
 fn boundary_text(boundary: CallNumber) -> Text {

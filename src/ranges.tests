@@ -46,6 +46,13 @@ fn read_boundary(text: Str) -> CallNumber {
   }
 }
 
+test "a printed boundary reads back as itself" (a: Parts, b: Parts) {
+  if a.number() < b.number() {
+    cut = boundary(a.number(), b.number())
+    expect parse_boundary(boundary_text(cut).words().list()) == cut
+  }
+}
+
 fn fits_printed(number: CallNumber, label: Str) -> Bool {
   label.split_text(", ").all(limit => match limit.cut(' ') {
     ("from", some(start)) => read_boundary(start) <= number

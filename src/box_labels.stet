@@ -1,0 +1,115 @@
+// The labels that are on the boxes. A file of them is what `ranges` prints, perhaps edited by hand:
+//
+//     Box 1: before J 599.63 M43
+//     Box 2: empty
+//     Box 3: from J 599.63 M43
+import ./call_number { CallNumber }
+import ./packing_list { Refusal }
+import ./ranges
+import ./typing
+
+// A place among all the call numbers: before them all, just before one, or after them all.
+pub type Place = bottom | at(CallNumber) | top
+
+pub fn Place.is_before(self, other: Place) -> Bool {
+  match (self, other) {
+    (:top, _) | (_, :bottom) => false
+    (:at(low), :at(high)) => low < high
+    else => true
+  }
+}
+
+// `written` is how the label spells the border, or none if it leaves that end of its range open.
+pub data Border { place: Place, written: Text? }
+
+// Each box starts where the one before it ends. A spare ends there too, so nothing fits it.
+pub data BoxLabel { name: Text, start: Border, end: Border }
+
+pub fn BoxLabel.is_spare(self) -> Bool { @start.place == @end.place }
+
+pub fn BoxLabel.wording(self) -> Text {
+  if @is_spare() { "empty" } else { ranges.wording(@start.written, @end.written) }
+}
+
+pub fn format(labels: [BoxLabel]) -> Text {
+  labels.map(label => "{label.name}: {label.wording()}\n").join("")
+}
+
+const open_start = Border { place: :bottom, written: none }
+const open_end = Border { place: :top, written: none }
+
+pub fn parse(text: Str) -> List<BoxLabel> {
+  var labels = List<BoxLabel>(), names = Set<Text>()
+
+  // The ranges so far end at `reached`, and the last of them is on `last_line`.
+  var reached = open_start, last_line = 1
+  for at, line in text.lines() {
+    line_number = at + 1
+    packing_list.check_characters(line, line_number)
+    if line.is_blank() { continue }
+
+    label = parse_line(line, reached) catch mistake {
+      fail Refusal { line_number, reason: mistake.message }
+    }
+
+    if not names.add(typing.normalize(label.name)) {
+      fail Refusal { line_number, reason: "{label.name} is labeled twice" }
+    }
+
+    if not label.is_spare() { last_line = line_number }
+    reached = label.end
+    labels.push(label)
+  }
+
+  if reached.place != :top {
+    rest = ranges.wording(reached.written, none)
+    fail Refusal { line_number: last_line, reason: "no label covers the range \"{rest}\"" }
+  }
+
+  labels
+}
+
+table Mistake | message: Str {
+  not_a_label | "expected a label, as in Box 1: from 300, before J 599.63"
+  bad_name    | "expected a box's name before the colon, with any brackets in pairs"
+  bad_border  | "expected a call number or its beginning, as in J, 599.63 or J 599.63 M4"
+  backward    | "the range runs backward, since it has to end after it starts"
+  gap         | "there's a gap before this range, which no label covers"
+  overlap     | "the range overlaps an earlier one"
+}
+
+// `reached` is where the label before this one ends.
+fn parse_line(line: Str, reached: Border) -> BoxLabel {
+  (before_colon, some(range)) = line.cut_last(':') else fail Mistake.not_a_label
+  name = before_colon.trim()
+  if not packing_list.is_box_name(name) { fail Mistake.bad_name }
+  if range.trim() == "empty" { return BoxLabel { name, start: reached, end: reached } }
+
+  var (start, end) = parse_range(range)
+  if not start.place.is_before(end.place) { fail Mistake.backward }
+
+  // Nothing comes before the least call number, so the first range may start from it.
+  if reached.place == :bottom and start.place == :at(ranges.least_number) { start.place = :bottom }
+  if reached.place.is_before(start.place) { fail Mistake.gap }
+  if reached.place != start.place { fail Mistake.overlap }
+
+  BoxLabel { name, start, end }
+}
+
+fn parse_range(range: Str) -> (Border, Border) {
+  if range.words().list() == ["all", "call", "numbers"] { return (open_start, open_end) }
+
+  match range.cut(',') {
+    (start, some(end)) => (parse_border("from", start), parse_border("before", end))
+    (start, none) if start.words().first() == "from" => (parse_border("from", start), open_end)
+    (end, none) => (open_start, parse_border("before", end))
+  }
+}
+
+fn parse_border(keyword: Str, text: Str) -> Border {
+  words = text.words().list()
+  if words.first() != keyword { fail Mistake.not_a_label }
+
+  number = ranges.parse_boundary(words[1..]) else fail Mistake.bad_border
+  Border { place: :at(number), written: words[1..].join(" ") }
+}
