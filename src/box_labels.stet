@@ -19,6 +19,14 @@ pub fn Place.is_before(self, other: Place) -> Bool {
   }
 }
 
+pub fn Place.follows(self, number: CallNumber) -> Bool {
+  match self {
+    :bottom => false
+    :at(border) => number < border
+    :top => true
+  }
+}
+
 // `written` is how the label spells the border, or none if it leaves that end of its range open.
 pub data Border { place: Place, written: Text? }
 

@@ -3,8 +3,10 @@
 import cli
 import io
 import system
+import ./box_labels { BoxLabel }
 import ./coining
 import ./packing_list
+import ./repacking
 import ./report
 import ./sorting
 import ./spines
@@ -12,32 +14,51 @@ import ./spines
 // Keeps a traveling library's boxes in order. Each command reads a packing list from FILE, or from
 // standard input, with lines such as: J 599.63 M42 v.2 | Author | Title
 type Command =
-  | sort(file: cli.FileOrDash?, Sort)  // put each box's books in call number order
-  | moves(file: cli.FileOrDash?)       // list the fewest books to move in each box
-  | coin(file: cli.FileOrDash?)        // give an author mark to each book that has a ? for one
-  | spines(file: cli.FileOrDash?)      // print a spine label for each book
-  | ranges(file: cli.FileOrDash?)      // print a range label for each box
+  | sort(file: cli.FileOrDash?, Sort)      // put each box's books in call number order
+  | moves(file: cli.FileOrDash?)           // list the fewest books to move in each box
+  | coin(file: cli.FileOrDash?)            // give an author mark to each book that has a ? for one
+  | spines(file: cli.FileOrDash?)          // print a spine label for each book
+  | ranges(file: cli.FileOrDash?, Repack)  // print a range label for each box
 
 data Sort {
+  labels: cli.File?,           // put each book in the box whose label in LABELS it fits
   per_box: sorting.Capacity?,  // sort all the books together, into new boxes of at most N
 }
 
+data Repack {
+  labels: cli.File?,  // put each book in the box whose label in LABELS it fits
+}
+
 Command is cli.Cli
-Sort is cli.Cli { per_box as "--per-box N" }
+Sort is cli.Cli { labels as "--labels LABELS", per_box as "--per-box N" }
+Repack is cli.Cli { labels as "--labels LABELS" }
 
 fn Command.file(self) -> cli.FileOrDash? {
   match self {
-    :sort(file, _) | :moves(file) | :coin(file) | :spines(file) | :ranges(file) => file
+    :sort(file, _) | :moves(file) | :coin(file) | :spines(file) | :ranges(file, _) => file
   }
 }
 
-fn Command.run(self, list: Str) -> Text {
+fn Command.labels_file(self) -> cli.File? {
   match self {
-    :sort(_, options) => sorting.sort_list(list, options.per_box)
-    :moves(_) => report.moves_for(packing_list.parse(list))
-    :coin(_) => coining.coin(list)
-    :spines(_) => spines.sheet(packing_list.parse(list))
-    :ranges(_) => report.ranges_for(packing_list.parse(list))
+    :sort(_, options) => options.labels
+    :ranges(_, options) => options.labels
+    :moves(_) | :coin(_) | :spines(_) => none
+  }
+}
+
+fn Command.run(self, list: Str, labels: List<BoxLabel>?) -> Text {
+  match (self, labels) {
+    (:sort(_, options), none) => sorting.sort_list(list, options.per_box)
+    (:sort(_, _), some(old_labels)) => repacking.sort_list(packing_list.parse(list), old_labels)
+    (:moves(_), _) => report.moves_for(packing_list.parse(list))
+    (:coin(_), _) => coining.coin(list)
+    (:spines(_), _) => spines.sheet(packing_list.parse(list))
+    (:ranges(_, _), none) => report.ranges_for(packing_list.parse(list))
+    (:ranges(_, _), some(old_labels)) => {
+      _ = packing_list.parse(list)
+      box_labels.format(old_labels)
+    }
   }
 }
 
@@ -48,7 +69,17 @@ fn main() -> u8 {
   }
 
   list = input.utf8() else return io.report(2, "bookbox: the list isn't UTF-8 text")
-  output = command.run(list) catch refusal {
+
+  var labels: List<BoxLabel>? = none
+  if command.labels_file() is some(file) {
+    text = io.read_text(file.path()) catch e { return io.report(2, "bookbox: {e}") }
+    labels = box_labels.parse(text) catch refusal {
+      reason = system.unquoted_line(refusal.reason)
+      return io.report(1, "bookbox: {file}: line {refusal.line_number}: {reason}")
+    }
+  }
+
+  output = command.run(list, labels) catch refusal {
     reason = system.unquoted_line(refusal.reason)
     return io.report(1, "bookbox: line {refusal.line_number}: {reason}")
   }

@@ -1,5 +1,5 @@
 // These tests run the real main on a simulated machine.
-import server/scenarios { CommandResult, run_command, start_command }
+import server/scenarios { CommandResult, run_command, start_command, write_file }
 
 fn with_tool(scene: fn()) {
   scenarios.run(main, autostart: false, files: [("list", "200 B2\n100 A1\n")], scene)
@@ -148,6 +148,71 @@ test "ranges refuses boxes that overlap or share a call number" with scenarios {
     expect run_command("ranges", input: "[One]\n300 C3\n100 A1\n[Two]\n400 D4\n{first}") == refused(
       "line 6: no label can tell One from Two, since {first} (line 6) doesn't come after 300 C3 (line 2)"
     )
+  })
+}
+
+fn run_labeled(command: Str, labels: Str, list: Str) -> CommandResult {
+  write_file("labels.txt", labels)
+  run_command("{command} --labels labels.txt", input: list)
+}
+
+test "sort --labels puts strays and gifts in the boxes whose labels they fit" with scenarios {
+  labels = """
+    Camel 1: left: before J 599.63 M43
+    Spare: empty
+
+    Camel 2: from J 599.63 M43, before J 916
+    Camel 3: from J 916
+    """
+  list = """
+    [Camel 2]
+    J 636.295 K56 | Kimani, Peter | Caring for Camels
+    J 599.63 M42 v.10 | Mbiti, Joy | Camels of the North
+    J 599.63 M43 | Mwangi, Grace | Hippos
+    [Camel 1: left]
+    J 398.2 A23 | Abdi, Hawa | Tales from the Well
+    J 599.63 M42 v.2 | Mbiti, Joy | Camels of the North
+    [Gifts]
+    J 916 A1 | Adan, Ali | Africa
+    J 599.63 M425 | Muli, Ann | A Calf Called Dust
+    """
+  with_tool(() => {
+    expect run_labeled("sort", labels, list) == printed([
+      "[Camel 1: left]",
+      "J 398.2 A23 | Abdi, Hawa | Tales from the Well",
+      "J 599.63 M42 v.2 | Mbiti, Joy | Camels of the North",
+      "J 599.63 M42 v.10 | Mbiti, Joy | Camels of the North",
+      "J 599.63 M425 | Muli, Ann | A Calf Called Dust",
+      "",
+      "[Spare]",
+      "",
+      "[Camel 2]",
+      "J 599.63 M43 | Mwangi, Grace | Hippos",
+      "J 636.295 K56 | Kimani, Peter | Caring for Camels",
+      "",
+      "[Camel 3]",
+      "J 916 A1 | Adan, Ali | Africa",
+    ])
+    expect run_labeled("ranges", labels, list) == printed(labels.replace("\n\n", "\n").lines())
+  })
+}
+
+test "a mistake in the labels names their file and line" with scenarios {
+  command = each("sort", "ranges")
+  with_tool(() => {
+    expect run_labeled(command, "A: before 599.6\nB: from 599.63\n", "[A]\n100 A1\n[B]\n700 C3\n")
+      == refused("labels.txt: line 2: there's a gap before this range, which no label covers")
+    expect run_labeled(command, "A: all call numbers", "[A]\n100")
+      == refused("line 2: expected an author mark of a letter and digits, as in M42")
+  })
+}
+
+test "labels that can't be read exit with 2" with scenarios {
+  with_tool(() => {
+    expect run_command("sort list --labels x")
+      == CommandResult { exit_code: 2, stderr: "bookbox: \"x\": no such file or folder\n" }
+    write_file("x", [0xff])
+    expect run_command("sort list --labels x").exit_code == 2
   })
 }
 
