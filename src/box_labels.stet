@@ -39,6 +39,11 @@ pub fn BoxLabel.wording(self) -> Text {
   if @is_spare() { "empty" } else { ranges.wording(@start.written, @end.written) }
 }
 
+// Returns the position of the label that the call number fits.
+pub fn box_for(labels: [BoxLabel], number: CallNumber) -> Size {
+  labels.partition_point(label => not label.end.place.follows(number))
+}
+
 pub fn format(labels: [BoxLabel]) -> Text {
   labels.map(label => "{label.name}: {label.wording()}\n").join("")
 }

@@ -15,7 +15,7 @@ import ./spines
 // standard input, with lines such as: J 599.63 M42 v.2 | Author | Title
 type Command =
   | sort(file: cli.FileOrDash?, Sort)      // put each box's books in call number order
-  | moves(file: cli.FileOrDash?)           // list the fewest books to move in each box
+  | moves(file: cli.FileOrDash?, Repack)   // list the fewest books to move in each box
   | coin(file: cli.FileOrDash?)            // give an author mark to each book that has a ? for one
   | spines(file: cli.FileOrDash?)          // print a spine label for each book
   | ranges(file: cli.FileOrDash?, Repack)  // print a range label for each box
@@ -35,15 +35,15 @@ Repack is cli.Cli { labels as "--labels LABELS" }
 
 fn Command.file(self) -> cli.FileOrDash? {
   match self {
-    :sort(file, _) | :moves(file) | :coin(file) | :spines(file) | :ranges(file, _) => file
+    :sort(file, _) | :moves(file, _) | :coin(file) | :spines(file) | :ranges(file, _) => file
   }
 }
 
 fn Command.labels_file(self) -> cli.File? {
   match self {
     :sort(_, options) => options.labels
-    :ranges(_, options) => options.labels
-    :moves(_) | :coin(_) | :spines(_) => none
+    :moves(_, options) | :ranges(_, options) => options.labels
+    :coin(_) | :spines(_) => none
   }
 }
 
@@ -51,7 +51,8 @@ fn Command.run(self, list: Str, labels: List<BoxLabel>?) -> Text {
   match (self, labels) {
     (:sort(_, options), none) => sorting.sort_list(list, options.per_box)
     (:sort(_, _), some(old_labels)) => repacking.sort_list(packing_list.parse(list), old_labels)
-    (:moves(_), _) => report.moves_for(packing_list.parse(list))
+    (:moves(_, _), none) => report.moves_for(packing_list.parse(list))
+    (:moves(_, _), some(old_labels)) => report.repacking_moves(packing_list.parse(list), old_labels)
     (:coin(_), _) => coining.coin(list)
     (:spines(_), _) => spines.sheet(packing_list.parse(list))
     (:ranges(_, _), none) => report.ranges_for(packing_list.parse(list))

@@ -197,8 +197,61 @@ test "sort --labels puts strays and gifts in the boxes whose labels they fit" wi
   })
 }
 
+test "moves --labels takes out the strays, and then puts each box in order" with scenarios {
+  labels = "Box 1: before 600\nBox 2: from 600, before J\nBox 3: from J\n"
+  list = """
+    700 B3
+    [Box 1]
+    510 C4
+    520 D5
+    910 E6
+    530 F7
+    300 A2
+    [Box 2]
+    610 G8
+    540 H9
+    [Box 3]
+    J 100 K2
+    J 200 L3
+    """
+  with_tool(() => {
+    expect run_labeled("moves", labels, list) == printed([
+      "Box 1: take out 1 of 5 books",
+      "  take 910 E6 (line 5) for Box 2",
+      "Box 2: take out 1 of 2 books",
+      "  take 540 H9 (line 10) for Box 1",
+      "Box 1: move 2 of 5 books",
+      "  put 300 A2 (line 7) first",
+      "  put 540 H9 (line 10) from Box 2 right after 530 F7 (line 6)",
+      "Box 2: move 2 of 3 books",
+      "  put 700 B3 (line 1) from Unnamed box right after 610 G8 (line 9)",
+      "  put 910 E6 (line 5) from Box 1 right after 700 B3 (line 1)",
+      "Box 3: in order",
+    ])
+  })
+}
+
+test "headings match labels as a reader sees them, and loose books are in Unnamed box"
+    with scenarios {
+  labels = "Unnamed box: before 600\nJo's box: from 600\n"
+  list = "200 B2\n[Jo’s  box]\n100 A1\n700 C3\n[Unnamed box]\n300 D4\n[jo's box]\n800 E5"
+  with_tool(() => {
+    expect run_labeled("moves", labels, list) == printed([
+      "Jo's box: take out 1 of 2 books",
+      "  take 100 A1 (line 3) for Unnamed box",
+      "Unnamed box: move 1 of 3 books",
+      "  put 100 A1 (line 3) from Jo's box first",
+      "Jo's box: move 1 of 2 books",
+      "  put 800 E5 (line 8) from jo's box right after 700 C3 (line 4)",
+    ])
+    expect run_labeled("sort", labels, list) == printed([
+      "[Unnamed box]", "100 A1", "200 B2", "300 D4", "", "[Jo's box]", "700 C3", "800 E5",
+    ])
+  })
+}
+
 test "a mistake in the labels names their file and line" with scenarios {
-  command = each("sort", "ranges")
+  command = each("sort", "moves", "ranges")
   with_tool(() => {
     expect run_labeled(command, "A: before 599.6\nB: from 599.63\n", "[A]\n100 A1\n[B]\n700 C3\n")
       == refused("labels.txt: line 2: there's a gap before this range, which no label covers")

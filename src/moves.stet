@@ -9,16 +9,19 @@ import ./call_number { CallNumber }
 pub data Move { book: Int, after: Int? }
 
 // The moves have to be made in this order, since a book may go after one that has just been moved.
-pub fn plan(numbers: [CallNumber]) -> List<Move> {
-  claim puts_in_order(numbers, result)
+// The books at the positions in `arriving` aren't in the box yet, so each takes a move.
+pub fn plan(numbers: [CallNumber], arriving: Set<Int> = Set()) -> List<Move> {
+  claim puts_in_order(numbers, result) and brings_in(numbers.size, arriving, result)
   claim every other: List<Move> {
-    if puts_in_order(numbers, other) { result.size <= other.size }
+    if puts_in_order(numbers, other) and brings_in(numbers.size, arriving, other) {
+      result.size <= other.size
+    }
   }
 
   // Each move can be made, so none is one that `moved` ignores.
   claim every move in result { is_possible(move, numbers.size) }
 
-  longest = most_in_order(numbers)
+  longest = most_in_order(numbers, arriving)
   staying = Set.of(longest)
   order = numbers.sorted_indexes((a, b) => a < b)
   proof staying_is_settled(numbers, longest)
@@ -42,7 +45,9 @@ pub fn plan(numbers: [CallNumber]) -> List<Move> {
   proof all_settled(numbers, moves, longest + order)
   proof the_rest_move(numbers, longest, order)
   prove every other: List<Move> {
-    if puts_in_order(numbers, other) { moves.size <= other.size }
+    if puts_in_order(numbers, other) and brings_in(numbers.size, arriving, other) {
+      moves.size <= other.size
+    }
   } by {
     unmoved_can_stay(numbers, other)
   }
@@ -53,6 +58,20 @@ pub fn plan(numbers: [CallNumber]) -> List<Move> {
 pub spec fn is_possible(move: Move, size: Int) -> Bool {
   0 <= move.book < size
     and if move.after is some(after) { 0 <= after < size and after != move.book }
+}
+
+// True if every arriving book is moved, and no book is put after one that has yet to arrive.
+pub spec fn brings_in(size: Int, arriving: Set<Int>, moves: [Move]) -> Bool {
+  (every book in 0..size {
+    if arriving.has(book) { is_moved(book, moves) }
+  })
+    and every at, move in moves {
+      if move.after is some(after) and arriving.has(after) { is_moved(after, moves[..at]) }
+    }
+}
+
+pub spec fn is_moved(book: Int, moves: [Move]) -> Bool {
+  any move in moves { move.book == book }
 }
 
 // The box after one move. Each book is given as its position in the box as it was listed.
@@ -88,17 +107,21 @@ pub spec fn can_stay(numbers: [CallNumber], positions: [Int]) -> Bool {
     and every k in 1..positions.size { can_precede(numbers, positions[k - 1], positions[k]) }
 }
 
+pub spec fn are_here(arriving: Set<Int>, positions: [Int]) -> Bool {
+  every at in positions { not arriving.has(at) }
+}
+
 spec fn can_precede(numbers: [CallNumber], first: Int, second: Int) -> Bool {
   0 <= first < second < numbers.size and numbers[first] <= numbers[second]
 }
 
 // Returns the positions of a longest nondecreasing subsequence, by patience sorting. Each book is
 // dealt onto the first pile whose top book comes after it. No two books in a pile can both stay,
-// and one from each pile can.
-pub fn most_in_order(numbers: [CallNumber]) -> List<Int> {
-  claim can_stay(numbers, result)
+// and one from each pile can. An arriving book can't stay, so it isn't dealt.
+pub fn most_in_order(numbers: [CallNumber], arriving: Set<Int>) -> List<Int> {
+  claim can_stay(numbers, result) and are_here(arriving, result)
   claim every other: List<Int> {
-    if can_stay(numbers, other) { other.size <= result.size }
+    if can_stay(numbers, other) and are_here(arriving, other) { other.size <= result.size }
   }
 
   // `previous` has, for each book, the top of the pile before its own when it was dealt.
@@ -109,6 +132,12 @@ pub fn most_in_order(numbers: [CallNumber]) -> List<Int> {
     invariant are_tops(numbers, piles, tops)
     invariant piles_rise(numbers, piles)
     invariant links_back(numbers, piles, previous)
+
+    if arriving.has(at) {
+      previous.push(none)
+      spec piles = piles + [-1]
+      continue
+    }
 
     pile = tops.partition_point(top => numbers[top] <= number)
     previous.push(tops.get(pile - 1))

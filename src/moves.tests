@@ -55,3 +55,12 @@ test "one stray book is one move, however far it has strayed" {
 test "copies of a call number are in order either way round" {
   expect plan(numbers_of([100, 200, 200, 200])).is_empty()
 }
+
+test "an arriving book is one move, even if it's listed in its place" {
+  expect plan(numbers_of([100, 200, 300]), Set.of([1])) == [Move { book: 1, after: 0 }]
+}
+
+test "arriving books don't change which others stay" {
+  expect plan(numbers_of([300, 400, 100, 110, 120]), Set.of([3, 4])).map(move => move.book)
+    == [2, 3, 4]
+}

@@ -131,10 +131,6 @@ proof fn the_rest_move(numbers: [CallNumber], staying: [Int], order: [Int]) {
   pigeonhole(staying, book => book, order.filter(book => staying.has(book)))
 }
 
-spec fn is_moved(book: Int, moves: [Move]) -> Bool {
-  any move in moves { move.book == book }
-}
-
 // Books that no move names keep their order.
 proof fn unmoved_keep_order(size: Int, moves: [Move], is_kept: fn(Int) -> Bool) {
   require every move in moves { not is_kept(move.book) }
