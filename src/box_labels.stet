@@ -30,10 +30,24 @@ pub fn Place.follows(self, number: CallNumber) -> Bool {
 // `written` is how the label spells the border, or none if it leaves that end of its range open.
 pub data Border { place: Place, written: Text? }
 
+// Returns the border that `ranges` would print between two books.
+pub fn border_between(last: CallNumber, first: CallNumber) -> Border {
+  require last < first
+
+  boundary = ranges.boundary(last, first)
+  Border { place: :at(boundary), written: ranges.boundary_text(boundary) }
+}
+
 // Each box starts where the one before it ends. A spare ends there too, so nothing fits it.
 pub data BoxLabel { name: Text, start: Border, end: Border }
 
 pub fn BoxLabel.is_spare(self) -> Bool { @start.place == @end.place }
+
+// A spare's label says "empty", wherever its neighbors' border is.
+pub fn BoxLabel.is_same_as(self, other: BoxLabel) -> Bool {
+  (@is_spare() and other.is_spare())
+    or (@start.place == other.start.place and @end.place == other.end.place)
+}
 
 pub fn BoxLabel.wording(self) -> Text {
   if @is_spare() { "empty" } else { ranges.wording(@start.written, @end.written) }

@@ -21,17 +21,19 @@ type Command =
   | ranges(file: cli.FileOrDash?, Repack)  // print a range label for each box
 
 data Sort {
-  labels: cli.File?,           // put each book in the box whose label in LABELS it fits
-  per_box: sorting.Capacity?,  // sort all the books together, into new boxes of at most N
+  labels: cli.File?,  // put each book in the box whose label in LABELS it fits
+  // sort all the books together, into boxes of at most N: the labeled ones, or else new ones
+  per_box: sorting.Capacity?,
 }
 
 data Repack {
-  labels: cli.File?,  // put each book in the box whose label in LABELS it fits
-}
+  labels: cli.File?,           // put each book in the box whose label in LABELS it fits
+  per_box: sorting.Capacity?,  // with --labels, shift borders so that no box holds more than N
+} where labels is not none or per_box is none, "--per-box needs --labels"
 
 Command is cli.Cli
 Sort is cli.Cli { labels as "--labels LABELS", per_box as "--per-box N" }
-Repack is cli.Cli { labels as "--labels LABELS" }
+Repack is cli.Cli { labels as "--labels LABELS", per_box as "--per-box N" }
 
 fn Command.file(self) -> cli.FileOrDash? {
   match self {
@@ -50,16 +52,20 @@ fn Command.labels_file(self) -> cli.File? {
 fn Command.run(self, list: Str, labels: List<BoxLabel>?) -> Text {
   match (self, labels) {
     (:sort(_, options), none) => sorting.sort_list(list, options.per_box)
-    (:sort(_, _), some(old_labels)) => repacking.sort_list(packing_list.parse(list), old_labels)
     (:moves(_, _), none) => report.moves_for(packing_list.parse(list))
-    (:moves(_, _), some(old_labels)) => report.repacking_moves(packing_list.parse(list), old_labels)
+    (:ranges(_, _), none) => report.ranges_for(packing_list.parse(list))
     (:coin(_), _) => coining.coin(list)
     (:spines(_), _) => spines.sheet(packing_list.parse(list))
-    (:ranges(_, _), none) => report.ranges_for(packing_list.parse(list))
-    (:ranges(_, _), some(old_labels)) => {
-      _ = packing_list.parse(list)
-      box_labels.format(old_labels)
+    (:sort(_, options), some(present)) => {
+      listed = packing_list.parse(list)
+      repacking.sort_list(listed, repacking.relabel(listed, present, options.per_box))
     }
+    (:moves(_, options), some(present)) => {
+      listed = packing_list.parse(list)
+      report.repacking_moves(listed, present, repacking.relabel(listed, present, options.per_box))
+    }
+    (:ranges(_, options), some(present)) =>
+      box_labels.format(repacking.relabel(packing_list.parse(list), present, options.per_box))
   }
 }
 
@@ -80,9 +86,17 @@ fn main() -> u8 {
     }
   }
 
-  output = command.run(list, labels) catch refusal {
-    reason = system.unquoted_line(refusal.reason)
-    return io.report(1, "bookbox: line {refusal.line_number}: {reason}")
+  output = command.run(list, labels) catch e {
+    return match e {
+      packing_list.Refusal(refusal) => {
+        reason = system.unquoted_line(refusal.reason)
+        io.report(1, "bookbox: line {refusal.line_number}: {reason}")
+      }
+      repacking.TooFewBoxes(boxes) => io.report(
+        1,
+        "bookbox: the list needs {boxes.needed} boxes, and the labels name {boxes.labeled}",
+      )
+    }
   }
 
   io.with_stdout(add => add(output)) catch e {

@@ -250,6 +250,79 @@ test "headings match labels as a reader sees them, and loose books are in Unname
   })
 }
 
+test "moves --labels --per-box ends with the labels that change" with scenarios {
+  list = "[Box 1]\n500 B3\n510 C4\n599 M4\n[Box 2]\n636 K5\n[Gifts]\n398 A2\n"
+  with_tool(() => {
+    expect run_labeled("moves --per-box 3", "Box 1: before 600\nBox 2: from 600\n", list)
+      == printed([
+        "Box 1: take out 1 of 3 books",
+        "  take 599 M4 (line 4) for Box 2",
+        "Box 1: move 1 of 3 books",
+        "  put 398 A2 (line 8) from Gifts first",
+        "Box 2: move 1 of 2 books",
+        "  put 599 M4 (line 4) from Box 1 first",
+        "Box 1: new label: before 599",
+        "Box 2: new label: from 599",
+      ])
+  })
+}
+
+test "a shifted border keeps copies together, and the others stay as written" with scenarios {
+  labels = "Z: before 100\nA: from 100, before 300.55\nB: from 300.55, before 600\nC: from 600\n"
+  list = "[Z]\n050 A1\n[A]\n100 A1\n150 A1\n200 A1\n[B]\n400 B2\n599.63 M42\n599.63 M42\n"
+    + "[C]\n700 C3\n[Gifts]\n599.63 M4\n"
+  with_tool(() => {
+    expect run_labeled("ranges --per-box 3", labels, list) == printed([
+      "Z: before 100",
+      "A: from 100, before 300.55",
+      "B: from 300.55, before 599.63 M42",
+      "C: from 599.63 M42",
+    ])
+  })
+}
+
+test "a full box passes on a gift before a book of its own" with scenarios {
+  labels = "A: before 300\nB: from 300, before 600\nC: from 600\n"
+  list = "[A]\n100 A1\n[B]\n400 B2\n500 B3\n[C]\n700 C3\n[Gifts]\n350 G4\n"
+  with_tool(() => {
+    expect run_labeled("ranges --per-box 2", labels, list)
+      == printed(["A: before 400", "B: from 400, before 600", "C: from 600"])
+  })
+}
+
+test "the first spare takes what a full box can't" with scenarios {
+  labels = "A: before 600\nSpare 1: empty\nSpare 2: empty\nB: from 600\n"
+  list = "[A]\n100 A1\n[B]\n700 C3\n800 C4\n900 C5\n[Gifts]\n200 G1\n510 G2 v.2\n510 G2 v.10\n"
+  with_tool(() => {
+    expect run_labeled("ranges --per-box 3", labels, list) == printed([
+      "A: before 510 G2 v.10",
+      "Spare 1: from 510 G2 v.10, before 600",
+      "Spare 2: empty",
+      "B: from 600",
+    ])
+  })
+}
+
+test "books that can't fit the labeled boxes are refused" with scenarios {
+  command = each("sort", "moves", "ranges")
+  labels = "A: before 600\nB: from 600\n"
+  list = "[A]\n100 A1\n200 B2\n200 B2\n[B]\n700 C3\n"
+  with_tool(() => {
+    expect run_labeled("{command} --per-box 2", labels, list)
+      == refused("the list needs 3 boxes, and the labels name 2")
+    expect run_labeled("{command} --per-box 1", labels, list)
+      == refused("line 4: 200 B2 has more copies than fit in a box of 1")
+    expect run_labeled("{command} --per-box 0", labels, list).exit_code == 2
+  })
+}
+
+test "moves and ranges only take --per-box with --labels" with scenarios {
+  with_tool(() => {
+    expect run_command("{each("moves", "ranges")} list --per-box 2")
+      == CommandResult { exit_code: 2, stderr: "bookbox: --per-box needs --labels (see --help)\n" }
+  })
+}
+
 test "a mistake in the labels names their file and line" with scenarios {
   command = each("sort", "moves", "ranges")
   with_tool(() => {

@@ -195,7 +195,7 @@ pub fn parse_boundary(words: [Str]) -> CallNumber? {
   call_number.parse("{words.join(" ")} {left_off}") catch _ { return none }
 }
 
-fn boundary_text(boundary: CallNumber) -> Text {
+pub fn boundary_text(boundary: CallNumber) -> Text {
   var parts = boundary.parts()
   if boundary.volume == no_volume and boundary.mark == least_mark {
     parts.pop()

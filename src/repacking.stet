@@ -1,6 +1,9 @@
-// Puts each book in the box whose label it fits.
-import ./box_labels { BoxLabel }
+// Puts each book in the box whose label it fits, and shifts the labels' borders if a box is too
+// full.
+import ./box_labels { Border, BoxLabel, Place }
+import ./cuts { Shelf, Spot, Stretch }
 import ./packing_list { Book, BookBox }
+import ./sorting { Capacity }
 import ./typing
 
 // A book, and where it's listed. `home` is the position of that box's label, or none for a pile.
@@ -19,6 +22,45 @@ pub fn listings(listed: [BookBox], labels: [BoxLabel]) -> List<Listing> {
   })
 }
 
+pub data TooFewBoxes { needed: Int, labeled: Int }
+
+// Returns the labels after the repacking. They settle all of it, since each book goes to the box
+// whose label it fits.
+pub fn relabel(listed: [BookBox], labels: [BoxLabel], per_box: Capacity?) -> List<BoxLabel> {
+  capacity = per_box else return labels
+  sorted = listings(listed, labels).sorted_by(listing => listing.book.number)
+  books = sorted.map(listing => listing.book)
+  boxes = labels.map(label => Stretch {
+    start: count_before(books, label.start.place),
+    end: count_before(books, label.end.place),
+    is_spare: label.is_spare(),
+  })
+
+  if boxes.all(box => box.end - box.start <= capacity) { return labels }
+
+  spots = List.filled_by(books.size, at => Spot {
+    home: sorted[at].home,
+    is_copy: at > 0 and books[at - 1].number == books[at].number,
+  })
+
+  // New boxes are as few as they can be, and filling them refuses a book with too many copies.
+  packing = cuts.best(Shelf { spots, boxes, capacity })
+    else fail TooFewBoxes { needed: sorting.repack(listed, capacity).size, labeled: labels.size }
+
+  List.filled_by(labels.size, box => BoxLabel {
+    name: labels[box].name,
+    start: border_at(books, packing[box], labels[box].start),
+    end: border_at(books, packing[box + 1], labels[box].end),
+  })
+}
+
+// Returns a border with `cut` of these sorted books before it, which is the present one if that
+// does.
+fn border_at(books: [Book], cut: Int, present: Border) -> Border {
+  if count_before(books, present.place) == cut { return present }
+  box_labels.border_between(books[cut - 1].number, books[cut].number)
+}
+
 // Returns the list with every labeled box, and no piles.
 pub fn sort_list(listed: [BookBox], labels: [BoxLabel]) -> Text {
   packing_list.format(fill(listed, labels))
@@ -34,6 +76,6 @@ pub fn fill(listed: [BookBox], labels: [BoxLabel]) -> List<BookBox> {
 }
 
 // Returns how many of these sorted books come before the place.
-fn count_before(books: [Book], place: box_labels.Place) -> Size {
+fn count_before(books: [Book], place: Place) -> Size {
   books.partition_point(book => place.follows(book.number))
 }

@@ -22,8 +22,9 @@ fn moves_for_box(box: BookBox, sources: Map<Int, Text>) -> Text {
   text
 }
 
-// Says which books to take out of the labeled boxes, and then how to put each box in order.
-pub fn repacking_moves(listed: [BookBox], labels: [BoxLabel]) -> Text {
+// Says which books to take out of the labeled boxes, how to put each box in order, and which boxes
+// need new labels.
+pub fn repacking_moves(listed: [BookBox], old_labels: [BoxLabel], labels: [BoxLabel]) -> Text {
   var had = List.filled(labels.size, List<Listing>())
   var gets = List.filled(labels.size, List<Listing>())
   for listing in repacking.listings(listed, labels) {
@@ -34,6 +35,12 @@ pub fn repacking_moves(listed: [BookBox], labels: [BoxLabel]) -> Text {
   var text = ""
   for box, listings in had { text.add(taken_out(labels, box, listings)) }
   for box, listings in gets { text.add(put_in(labels, box, listings)) }
+  for box, label in labels {
+    if not label.is_same_as(old_labels[box]) {
+      text.add("{label.name}: new label: {label.wording()}\n")
+    }
+  }
+
   text
 }
 
