@@ -1,9 +1,5 @@
 import ./packing_list
-import ./samples { ListedBook, Sample }
-
-fn mention(book: ListedBook) -> Text {
-  "{book.text.cut('|').0.words().list().join(" ")} (line {book.line_number})"
-}
+import ./samples { ListedBook, Sample, mention, most_that_can_stay }
 
 // Does what one line of the report says, as a packer would.
 fn follow(edit box: List<ListedBook>, instruction: Str) {
@@ -16,20 +12,6 @@ fn follow(edit box: List<ListedBook>, instruction: Str) {
       box.find_where(other => instruction == "  put {mention(book)} right after {mention(other)}")
     box.insert((after else panic("the place isn't in this box")) + 1, book)
   }
-}
-
-fn most_that_can_stay(books: [ListedBook]) -> Int {
-  var ending_at = List<Int>()
-  for at, book in books {
-    var most = 1
-    for before in 0..at {
-      if books[before].rank <= book.rank { most = max(most, ending_at[before] + 1) }
-    }
-
-    ending_at.push(most)
-  }
-
-  ending_at.max() else 0
 }
 
 test "the printed moves put every box in order, and are the fewest" (

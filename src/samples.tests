@@ -56,6 +56,25 @@ fn add_books(edit lines: List<Text>, samples: [Sample]) -> List<ListedBook> {
   books
 }
 
+// How a report names the book.
+pub fn mention(book: ListedBook) -> Text {
+  "{book.text.cut('|').0.words().list().join(" ")} (line {book.line_number})"
+}
+
+pub fn most_that_can_stay(books: [ListedBook]) -> Int {
+  var ending_at = List<Int>()
+  for at, book in books {
+    var most = 1
+    for before in 0..at {
+      if books[before].rank <= book.rank { most = max(most, ending_at[before] + 1) }
+    }
+
+    ending_at.push(most)
+  }
+
+  ending_at.max() else 0
+}
+
 // A reader can't tell the two spellings on a line apart.
 const lookalikes: List<(Text, Text)> = [
   ("m", "m"),
