@@ -18,6 +18,9 @@ pub fn plan(numbers: [CallNumber], arriving: Set<Int> = Set()) -> List<Move> {
     }
   }
 
+  // Copies end up in the order that they were listed in, which is how `sort` prints them.
+  claim keeps_copies_in_order(numbers, result)
+
   // Each move can be made, so none is one that `moved` ignores.
   claim every move in result { is_possible(move, numbers.size) }
 
@@ -30,6 +33,9 @@ pub fn plan(numbers: [CallNumber], arriving: Set<Int> = Set()) -> List<Move> {
   for at, book in order {
     invariant after == order.get(at - 1)
     invariant moves.size == order[..at].count(book => not longest.has(book))
+
+    invariant every done in order[..at] { longest.has(done) or is_moved(done, moves) }
+    invariant waits_for(arriving, moves)
 
     // The books that stay and those that have been dealt with are in order among themselves.
     invariant are_settled(numbers, rearranged(numbers.size, moves), longest + order[..at])
@@ -64,10 +70,13 @@ pub spec fn is_possible(move: Move, size: Int) -> Bool {
 pub spec fn brings_in(size: Int, arriving: Set<Int>, moves: [Move]) -> Bool {
   (every book in 0..size {
     if arriving.has(book) { is_moved(book, moves) }
-  })
-    and every at, move in moves {
-      if move.after is some(after) and arriving.has(after) { is_moved(after, moves[..at]) }
-    }
+  }) and waits_for(arriving, moves)
+}
+
+pub spec fn waits_for(arriving: Set<Int>, moves: [Move]) -> Bool {
+  every at, move in moves {
+    if move.after is some(after) and arriving.has(after) { is_moved(after, moves[..at]) }
+  }
 }
 
 pub spec fn is_moved(book: Int, moves: [Move]) -> Bool {
@@ -101,6 +110,15 @@ pub spec fn puts_in_order(numbers: [CallNumber], moves: [Move]) -> Bool {
   }
 }
 
+pub spec fn keeps_copies_in_order(numbers: [CallNumber], moves: [Move]) -> Bool {
+  box = rearranged(numbers.size, moves)
+  every right in 0..box.size {
+    every left in 0..right {
+      if numbers[box[left]] == numbers[box[right]] { box[left] < box[right] }
+    }
+  }
+}
+
 // True if the books at these positions can all stay where they are.
 pub spec fn can_stay(numbers: [CallNumber], positions: [Int]) -> Bool {
   (every at in positions { 0 <= at < numbers.size })
@@ -129,13 +147,14 @@ pub fn most_in_order(numbers: [CallNumber], arriving: Set<Int>) -> List<Int> {
   spec var piles: List<Int> = []
   for at, number in numbers {
     invariant piles.size == at and previous.size == at
+    invariant every book, pile in piles { (pile == not_dealt) == arriving.has(book) }
     invariant are_tops(numbers, piles, tops)
     invariant piles_rise(numbers, piles)
     invariant links_back(numbers, piles, previous)
 
     if arriving.has(at) {
       previous.push(none)
-      spec piles = piles + [-1]
+      spec piles = piles + [not_dealt]
       continue
     }
 
@@ -147,9 +166,10 @@ pub fn most_in_order(numbers: [CallNumber], arriving: Set<Int>) -> List<Int> {
 
   var staying = Deque<Int>(), next = tops.last()
   while next is some(at) {
-    invariant can_stay(numbers, staying.items())
+    invariant can_stay(numbers, staying.items()) and are_here(arriving, staying.items())
     invariant if next is some(book) {
       0 <= book < numbers.size
+        and piles[book] != not_dealt
         and staying.size + piles[book] + 1 == tops.size
         and (staying.size == 0 or can_precede(numbers, book, staying[0]))
     } else {
@@ -161,13 +181,15 @@ pub fn most_in_order(numbers: [CallNumber], arriving: Set<Int>) -> List<Int> {
   }
 
   prove every other: List<Int> {
-    if can_stay(numbers, other) { other.size <= tops.size }
+    if can_stay(numbers, other) and are_here(arriving, other) { other.size <= tops.size }
   } by {
     one_from_each_pile(numbers, piles, other, other.size - 1)
   }
 
   staying.into_list()
 }
+
+const not_dealt = -1
 
 // The tops are in order, and each is the least book of its pile. `piles` has each book's pile.
 spec fn are_tops(numbers: [CallNumber], piles: [Int], tops: [Int]) -> Bool {
@@ -177,7 +199,7 @@ spec fn are_tops(numbers: [CallNumber], piles: [Int], tops: [Int]) -> Bool {
       every left in 0..right { numbers[tops[left]] <= numbers[tops[right]] }
     })
     and every book, pile in piles {
-      0 <= pile < tops.size and numbers[tops[pile]] <= numbers[book]
+      pile == not_dealt or (0 <= pile < tops.size and numbers[tops[pile]] <= numbers[book])
     }
 }
 
@@ -185,7 +207,9 @@ spec fn are_tops(numbers: [CallNumber], piles: [Int], tops: [Int]) -> Bool {
 spec fn piles_rise(numbers: [CallNumber], piles: [Int]) -> Bool {
   every second in 0..piles.size {
     every first in 0..second {
-      if can_precede(numbers, first, second) { piles[first] < piles[second] }
+      if can_precede(numbers, first, second) and piles[second] != not_dealt {
+        piles[first] < piles[second]
+      }
     }
   }
 }
@@ -193,16 +217,18 @@ spec fn piles_rise(numbers: [CallNumber], piles: [Int]) -> Bool {
 spec fn links_back(numbers: [CallNumber], piles: [Int], previous: [Int?]) -> Bool {
   previous.size == piles.size and every book, link in previous {
     if link is some(before) {
-      can_precede(numbers, before, book) and piles[before] + 1 == piles[book]
+      can_precede(numbers, before, book)
+        and piles[before] != not_dealt
+        and piles[before] + 1 == piles[book]
     } else {
-      piles[book] == 0
+      piles[book] == 0 or piles[book] == not_dealt
     }
   }
 }
 
 proof fn one_from_each_pile(numbers: [CallNumber], piles: [Int], staying: [Int], k: Int) {
   require piles.size == numbers.size, piles_rise(numbers, piles), can_stay(numbers, staying)
-  require k < staying.size, every pile in piles { pile >= 0 }
+  require k < staying.size, every book in staying { piles[book] >= 0 }
   claim if k >= 0 { piles[staying[k]] >= k }
 
   if k > 0 { one_from_each_pile(numbers, piles, staying, k - 1) }

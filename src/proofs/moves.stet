@@ -120,7 +120,7 @@ proof fn insertion_settles(numbers: [CallNumber], box: [Int], settled: [Int], bo
 proof fn all_settled(numbers: [CallNumber], moves: [Move], settled: [Int]) {
   require are_settled(numbers, rearranged(numbers.size, moves), settled)
   require every book in 0..numbers.size { settled.has(book) }
-  claim puts_in_order(numbers, moves)
+  claim puts_in_order(numbers, moves) and keeps_copies_in_order(numbers, moves)
 }
 
 proof fn the_rest_move(numbers: [CallNumber], staying: [Int], order: [Int]) {
