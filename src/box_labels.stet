@@ -53,8 +53,46 @@ pub fn BoxLabel.wording(self) -> Text {
   if @is_spare() { "empty" } else { ranges.wording(@start.written, @end.written) }
 }
 
+pub spec fn is_below(number: CallNumber, place: Place) -> Bool {
+  place is :top or (place is :at(border) and number < border)
+}
+
+pub spec fn fits(number: CallNumber, label: BoxLabel) -> Bool {
+  is_below(number, label.end.place) and not is_below(number, label.start.place)
+}
+
+// True if the labels run from the bottom to the top, with no gap and none backward.
+pub spec fn are_joined(labels: [BoxLabel]) -> Bool {
+  labels.size > 0 and are_joined_up_to(labels, :top)
+}
+
+pub spec fn are_joined_up_to(labels: [BoxLabel], end: Place) -> Bool {
+  (labels.first()?.start.place else end) == :bottom and every at, label in labels {
+    not label.end.place.is_before(label.start.place)
+      and label.end.place == (labels.get(at + 1)?.start.place else end)
+  }
+}
+
+pub proof fn fits_exactly_one(labels: [BoxLabel], number: CallNumber) {
+  require are_joined(labels)
+  claim labels.count(label => fits(number, label)) == 1
+
+  fits_one_up_to(labels, :top, number)
+}
+
+proof fn fits_one_up_to(labels: [BoxLabel], end: Place, number: CallNumber) {
+  require are_joined_up_to(labels, end)
+  claim labels.count(label => fits(number, label)) == if is_below(number, end) { 1 } else { 0 }
+
+  if labels.last() is some(last) {
+    fits_one_up_to(labels[..labels.size - 1], last.start.place, number)
+  }
+}
+
 // Returns the position of the label that the call number fits.
 pub fn box_for(labels: [BoxLabel], number: CallNumber) -> Size {
+  claim if are_joined(labels) { result < labels.size and fits(number, labels[result]) }
+
   labels.partition_point(label => not label.end.place.follows(number))
 }
 
@@ -66,11 +104,18 @@ const open_start = Border { place: :bottom, written: none }
 const open_end = Border { place: :top, written: none }
 
 pub fn parse(text: Str) -> List<BoxLabel> {
+  claim if succeeds {
+    are_joined(result) and every label in result { not label.name.has('\n') }
+  }
+
   var labels = List<BoxLabel>(), names = Set<Text>()
 
   // The ranges so far end at `reached`, and the last of them is on `last_line`.
   var reached = open_start, last_line = 1
   for at, line in text.lines() {
+    invariant are_joined_up_to(labels, reached.place)
+    invariant every label in labels { not label.name.has('\n') }
+
     line_number = at + 1
     packing_list.check_characters(line, line_number)
     if line.is_blank() { continue }
@@ -107,6 +152,12 @@ table Mistake | message: Str {
 
 // `reached` is where the label before this one ends.
 fn parse_line(line: Str, reached: Border) -> BoxLabel {
+  claim if succeeds {
+    result.start.place == reached.place and not result.end.place.is_before(reached.place)
+  }
+
+  claim if succeeds and not line.has('\n') { not result.name.has('\n') }
+
   (before_colon, some(range)) = line.cut_last(':') else fail Mistake.not_a_label
   name = before_colon.trim()
   if not packing_list.is_box_name(name) { fail Mistake.bad_name }

@@ -1,8 +1,10 @@
 // Puts each book in the box whose label it fits, and shifts the labels' borders if a box is too
 // full.
-import ./box_labels { Border, BoxLabel, Place }
+part proofs/repacking
+
+import ./box_labels { Border, BoxLabel, Place, are_joined, fits, is_below }
 import ./cuts { Shelf, Spot, Stretch }
-import ./packing_list { Book, BookBox }
+import ./packing_list { Book, BookBox, all_books, book_lines, is_printable }
 import ./sorting { Capacity }
 import ./typing
 
@@ -57,25 +59,71 @@ pub fn relabel(listed: [BookBox], labels: [BoxLabel], per_box: Capacity?) -> Lis
 // Returns a border with `cut` of these sorted books before it, which is the present one if that
 // does.
 fn border_at(books: [Book], cut: Int, present: Border) -> Border {
+  proved require is_sorted(books)
+
   if count_before(books, present.place) == cut { return present }
   box_labels.border_between(books[cut - 1].number, books[cut].number)
 }
 
 // Returns the list with every labeled box, and no piles.
 pub fn sort_list(listed: [BookBox], labels: [BoxLabel]) -> Text {
+  // The books' lines that go out are the ones that were read, each just as many times.
+  claim if are_joined(labels)
+      and (every box in listed { is_printable(box) })
+      and (every label in labels { not label.name.has('\n') }) {
+    book_lines(result) == all_books(fill(listed, labels)).map(book => book.text)
+      and is_permutation(book_lines(result), all_books(listed).map(book => book.text))
+  }
+
   packing_list.format(fill(listed, labels))
 }
 
 // Each box is in shelf order, and copies keep the order that they had.
 pub fn fill(listed: [BookBox], labels: [BoxLabel]) -> List<BookBox> {
+  claim result.size == labels.size
+  claim every at, box in result {
+    box.name == labels[at].name and every book in box.books { fits(book.number, labels[at]) }
+  }
+
+  claim every at, box in result { box.books.size == held(all_books(listed), labels[at]) }
+  claim if are_joined(labels) {
+    is_permutation(all_books(result), all_books(listed))
+      and sorting.is_in_shelf_order(all_books(result))
+      and sorting.keeps_copies_in_order(all_books(result), all_books(listed))
+  }
+
   books = listed.flat_map(box => box.books).sorted_by(book => book.number)
-  labels.map(label => BookBox {
-    name: label.name,
-    books: books[count_before(books, label.start.place)..count_before(books, label.end.place)],
-  })
+  var boxes = List<BookBox>()
+  for at, label in labels {
+    invariant boxes.size == at
+    invariant every done, box in boxes {
+      box.name == labels[done].name
+        and box.books.size == held(all_books(listed), labels[done])
+        and every book in box.books { fits(book.number, labels[done]) }
+    }
+
+    invariant if are_joined(labels) { all_books(boxes) == books[..cut_at(books, labels, at)] }
+
+    start = count_before(books, label.start.place)
+    end = count_before(books, label.end.place)
+    proof holds_between(books, label)
+    proof holds_the_same(books, all_books(listed), label)
+    boxes.push(BookBox { name: label.name, books: books[start..end] })
+  }
+
+  boxes
+}
+
+// How many of the books fit the label.
+pub spec fn held(books: [Book], label: BoxLabel) -> Int {
+  books.count(book => fits(book.number, label))
 }
 
 // Returns how many of these sorted books come before the place.
 fn count_before(books: [Book], place: Place) -> Size {
+  proved require is_sorted(books)
+  claim result == below(books, place) and divides(books, place, result)
+
+  proof counts_those_below(books, place)
   books.partition_point(book => place.follows(book.number))
 }

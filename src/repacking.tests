@@ -36,7 +36,7 @@ type Boxes = List<Samples> where it.size <= 6
 
 fn edge_text(edge: Int) -> Text? { borders.get(edge)?.0 }
 
-fn is_below(rank: Int, edge: Int) -> Bool {
+fn ranks_below(rank: Int, edge: Int) -> Bool {
   if borders.get(edge) is some((_, lowest)) { rank < lowest } else { edge == open_top }
 }
 
@@ -82,7 +82,7 @@ data Packing { boxes: List<List<ModelBook>>, labels: List<Text> }
 fn Library.packing(self, box_of: [Int]) -> Packing? {
   ranks = @books.map(item => item.book.rank)
   limits = List.filled_by(@edges.size, at => {
-    if ranks.all(rank => is_below(rank, @edges[at]) == (box_of[rank] < at)) {
+    if ranks.all(rank => ranks_below(rank, @edges[at]) == (box_of[rank] < at)) {
       return edge_text(@edges[at])
     }
 
