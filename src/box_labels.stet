@@ -33,9 +33,17 @@ pub data Border { place: Place, written: Text? }
 // Returns the border that `ranges` would print between two books.
 pub fn border_between(last: CallNumber, first: CallNumber) -> Border {
   require last < first
+  claim result.place is :at(border) and is_shortest_between(border, last, first)
 
   boundary = ranges.boundary(last, first)
   Border { place: :at(boundary), written: ranges.boundary_text(boundary) }
+}
+
+// True if the border is the shortest beginning of `first` that comes after `last`.
+pub spec fn is_shortest_between(border: CallNumber, last: CallNumber, first: CallNumber) -> Bool {
+  last < border <= first and ranges.begins_with(first, border) and every other: CallNumber {
+    if ranges.begins_with(first, other) and last < other { ranges.begins_with(other, border) }
+  }
 }
 
 // Each box starts where the one before it ends. A spare ends there too, so nothing fits it.
@@ -45,6 +53,8 @@ pub fn BoxLabel.is_spare(self) -> Bool { @start.place == @end.place }
 
 // A spare's label says "empty", wherever its neighbors' border is.
 pub fn BoxLabel.is_same_as(self, other: BoxLabel) -> Bool {
+  claim result == says_the_same(self, other)
+
   (@is_spare() and other.is_spare())
     or (@start.place == other.start.place and @end.place == other.end.place)
 }
@@ -59,6 +69,14 @@ pub spec fn is_below(number: CallNumber, place: Place) -> Bool {
 
 pub spec fn fits(number: CallNumber, label: BoxLabel) -> Bool {
   is_below(number, label.end.place) and not is_below(number, label.start.place)
+}
+
+pub spec fn says_the_same(a: BoxLabel, b: BoxLabel) -> Bool {
+  if a.start.place == a.end.place {
+    b.start.place == b.end.place
+  } else {
+    a.start.place == b.start.place and a.end.place == b.end.place
+  }
 }
 
 // True if the labels run from the bottom to the top, with no gap and none backward.

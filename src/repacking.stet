@@ -2,7 +2,7 @@
 // full.
 part proofs/repacking
 
-import ./box_labels { Border, BoxLabel, Place, are_joined, fits, is_below }
+import ./box_labels { Border, BoxLabel, Place, are_joined, fits, is_below, says_the_same }
 import ./cuts { Shelf, Spot, Stretch }
 import ./packing_list { Book, BookBox, all_books, book_lines, is_printable }
 import ./sorting { Capacity }
@@ -14,6 +14,8 @@ pub data Listing { book: Book, home: Int?, source: Text }
 
 // Returns all the books, in the list's order.
 pub fn listings(listed: [BookBox], labels: [BoxLabel]) -> List<Listing> {
+  claim result.map(listing => listing.book) == all_books(listed)
+
   var homes = Map<Text, Int>()
   for at, label in labels { homes[typing.normalize(label.name)] = at }
 
@@ -29,40 +31,135 @@ pub data TooFewBoxes { needed: Int, labeled: Int }
 // Returns the labels after the repacking. They settle all of it, since each book goes to the box
 // whose label it fits.
 pub fn relabel(listed: [BookBox], labels: [BoxLabel], per_box: Capacity?) -> List<BoxLabel> {
+  spec all = all_books(listed)
+  claim if are_joined(labels) and per_box is some(capacity) {
+    (if succeeds { is_allowed(all, labels, result, capacity) }) and every other: List<BoxLabel> {
+      if is_allowed(all, labels, other, capacity) {
+        succeeds and changes(labels, result, labels.size) <= changes(labels, other, labels.size)
+      }
+    }
+  }
+
+  // If every box has room, the labels stay just as they're written.
+  claim if are_joined(labels)
+      and (if per_box is some(capacity) {
+        every label in labels { held(all, label) <= capacity }
+      }) {
+    succeeds and result == labels
+  }
+
   capacity = per_box else return labels
   sorted = listings(listed, labels).sorted_by(listing => listing.book.number)
   books = sorted.map(listing => listing.book)
-  boxes = labels.map(label => Stretch {
-    start: count_before(books, label.start.place),
-    end: count_before(books, label.end.place),
-    is_spare: label.is_spare(),
-  })
+  proof permutation_map(sorted, listings(listed, labels), listing => listing.book)
+  prove is_sorted(books) and is_permutation(books, all)
 
-  if boxes.all(box => box.end - box.start <= capacity) { return labels }
+  shelf = shelf_for(books, sorted.map(listing => listing.home), labels, capacity)
+  proof if are_joined(labels) { stretches_are_held(shelf, books, all, labels) }
+  if shelf.boxes.all(box => box.end - box.start <= capacity) {
+    prove every other: List<BoxLabel> {
+      changes(labels, labels, labels.size) <= changes(labels, other, labels.size)
+    } by {
+      nothing_changes(labels, labels.size)
+    }
 
-  spots = List.filled_by(books.size, at => Spot {
-    home: sorted[at].home,
-    is_copy: at > 0 and books[at - 1].number == books[at].number,
-  })
+    return labels
+  }
+
+  best = cuts.best(shelf)
+  prove every other: List<BoxLabel> {
+    if are_joined(labels) and is_allowed(all, labels, other, capacity) {
+      best is some(packing)
+        and labels.size - cuts.labels_kept(shelf, packing, labels.size)
+          <= changes(labels, other, labels.size)
+    }
+  } by {
+    is_a_packing(shelf, books, all, labels, other)
+  }
 
   // New boxes are as few as they can be, and filling them refuses a book with too many copies.
-  packing = cuts.best(Shelf { spots, boxes, capacity })
+  packing = best
     else fail TooFewBoxes { needed: sorting.repack(listed, capacity).size, labeled: labels.size }
 
-  List.filled_by(labels.size, box => BoxLabel {
-    name: labels[box].name,
-    start: border_at(books, packing[box], labels[box].start),
-    end: border_at(books, packing[box + 1], labels[box].end),
-  })
+  relabeled = labels_for(books, labels, packing)
+  proof if are_joined(labels) {
+    stands_for_packing(shelf, books, all, labels, packing, relabeled)
+  }
+
+  relabeled
+}
+
+// True if `labels` are for the same boxes as `present`, give each call number one box, leave no box
+// overfull, and leave none empty whose label changes.
+pub spec fn is_allowed(
+  books: [Book],
+  present: [BoxLabel],
+  labels: [BoxLabel],
+  capacity: Int,
+) -> Bool {
+  labels.size == present.size and are_joined(labels) and every box, label in labels {
+    label.name == present[box].name
+      and held(books, label) <= capacity
+      and (held(books, label) > 0 or says_the_same(label, present[box]))
+  }
+}
+
+// How many of the first `count` labels change.
+pub spec fn changes(present: [BoxLabel], labels: [BoxLabel], count: Int) -> Int {
+  claim result >= 0
+
+  if count <= 0 or count > present.size or count > labels.size { return 0 }
+  changes(present, labels, count - 1)
+    + if says_the_same(labels[count - 1], present[count - 1]) { 0 } else { 1 }
+}
+
+// `homes` has the home of each of these sorted books.
+fn shelf_for(books: [Book], homes: [Int?], labels: [BoxLabel], capacity: Capacity) -> Shelf {
+  proved require is_sorted(books)
+  claim describes(result, books, labels) and result.capacity == capacity
+
+  Shelf {
+    spots: List.filled_by(books.size, at => Spot {
+      home: homes[at],
+      is_copy: at > 0 and books[at - 1].number == books[at].number,
+    }),
+    boxes: labels.map(label => Stretch {
+      start: count_before(books, label.start.place),
+      end: count_before(books, label.end.place),
+      is_spare: label.is_spare(),
+    }),
+    capacity,
+  }
+}
+
+// Returns labels that divide these sorted books where the packing does.
+fn labels_for(books: [Book], present: [BoxLabel], packing: [Int]) -> List<BoxLabel> {
+  proved require is_sorted(books), packing.size == present.size + 1
+  claim are_labels_for(books, present, packing, result)
+
+  var labels = List<BoxLabel>()
+  for box, label in present {
+    invariant are_labels_for(books, present[..box], packing[..box + 1], labels)
+
+    start = border_at(books, packing[box], label.start)
+    end = border_at(books, packing[box + 1], label.end)
+    labels.push(BoxLabel { name: label.name, start, end })
+  }
+
+  labels
 }
 
 // Returns a border with `cut` of these sorted books before it, which is the present one if that
 // does.
 fn border_at(books: [Book], cut: Int, present: Border) -> Border {
   proved require is_sorted(books)
+  claim is_border_at(books, cut, present, result)
 
   if count_before(books, present.place) == cut { return present }
-  box_labels.border_between(books[cut - 1].number, books[cut].number)
+
+  border = box_labels.border_between(books[cut - 1].number, books[cut].number)
+  proof counts_those_below(books, border.place)
+  border
 }
 
 // Returns the list with every labeled box, and no piles.
