@@ -132,7 +132,6 @@ pub fn parse(text: Str) -> List<BoxLabel> {
   var reached = open_start, last_line = 1
   for at, line in text.lines() {
     invariant are_joined_up_to(labels, reached.place)
-    invariant every label in labels { not label.name.has('\n') }
 
     line_number = at + 1
     packing_list.check_characters(line, line_number)

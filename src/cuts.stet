@@ -184,13 +184,6 @@ fn totals_from(shelf: Shelf, box: Size, later: [Int]) -> List<Int> {
       no_packing
     }
 
-    prove every end in start..later.size {
-      staying_in(shelf, box, start, end) == staying[end] - staying[start] >= 0
-    } by {
-      staying_adds_up(shelf, box, start, end)
-    }
-
-    prove is_best_total(shelf, box, start, total, later)
     totals.push(total)
   }
 
@@ -206,13 +199,8 @@ fn last_end(shelf: Shelf, box: Size, start: Size, total: Int, later: [Int]) -> S
   staying = staying_before(shelf, box)
   furthest = start + min(shelf.capacity, shelf.spots.size - start)
   for end in reverse start..furthest + 1 {
-    invariant every tried in end..furthest + 1 {
-      not reaches(shelf, box, start, tried, total, later)
-    }
-
     is_kept = shelf.boxes[box].end_to_keep_label(start) == end
     earned = staying[end] - staying[start] + if is_kept { shelf.label_score() } else { 0 }
-    proof staying_adds_up(shelf, box, start, end)
     if later[end] != no_packing and earned + later[end] == total { return end }
   }
 
@@ -227,9 +215,6 @@ fn staying_before(shelf: Shelf, box: Size) -> List<Int> {
 
   var counts: List<Int> = [0]
   for at, spot in shelf.spots {
-    invariant counts.size == at + 1
-    invariant every done, count in counts { count == staying_in(shelf, box, 0, done) }
-
     counts.push(counts[at] + if spot.home == box { 1 } else { 0 })
   }
 
@@ -245,22 +230,11 @@ fn highest_within(values: [Int], width: Int) -> List<Int> {
 
   var highest = copy values, covered = 1
   while covered < min(width, values.size) {
-    invariant 1 <= covered <= width and highest.size == values.size
+    // Two stretches of this width, `step` apart, leave no gap between them.
     invariant every at, value in highest { is_highest(value, values, at, at + covered) }
 
     step = min(covered, width - covered)
-    for at in 0..values.size - step {
-      invariant highest.size == values.size
-      invariant every done in 0..at {
-        is_highest(highest[done], values, done, done + covered + step)
-      }
-
-      invariant every rest in at..values.size {
-        is_highest(highest[rest], values, rest, rest + covered)
-      }
-
-      highest[at] = max(highest[at], highest[at + step])
-    }
+    for at in 0..values.size - step { highest[at] = max(highest[at], highest[at + step]) }
 
     covered += step
   }

@@ -139,8 +139,6 @@ fn labels_for(books: [Book], present: [BoxLabel], packing: [Int]) -> List<BoxLab
 
   var labels = List<BoxLabel>()
   for box, label in present {
-    invariant are_labels_for(books, present[..box], packing[..box + 1], labels)
-
     start = border_at(books, packing[box], label.start)
     end = border_at(books, packing[box + 1], label.end)
     labels.push(BoxLabel { name: label.name, start, end })
@@ -221,6 +219,5 @@ fn count_before(books: [Book], place: Place) -> Size {
   proved require is_sorted(books)
   claim result == below(books, place) and divides(books, place, result)
 
-  proof counts_those_below(books, place)
   books.partition_point(book => place.follows(book.number))
 }

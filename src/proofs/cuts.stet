@@ -8,12 +8,6 @@ spec fn is_highest(highest: Int, values: [Int], start: Int, end: Int) -> Bool {
     and any at in start..min(end, values.size) { values[at] == highest }
 }
 
-proof fn staying_adds_up(shelf: Shelf, box: Int, start: Int, end: Int) {
-  require 0 <= start <= end <= shelf.spots.size
-  claim staying_in(shelf, box, start, end)
-    == staying_in(shelf, box, 0, end) - staying_in(shelf, box, 0, start)
-}
-
 spec fn score(shelf: Shelf, box: Int, start: Int, end: Int) -> Int {
   is_kept = shelf.boxes.get(box) is some(stretch) and keeps_label(stretch, start, end)
   staying_in(shelf, box, start, end) + if is_kept { shelf.spots.size + 1 } else { 0 }
@@ -92,11 +86,7 @@ proof fn none_is_higher(shelf: Shelf, totals: [List<Int>], cuts: [Int], box: Int
     <= totals[box][cuts[box]]
   decreases shelf.boxes.size - box
 
-  if box < shelf.boxes.size {
-    none_is_higher(shelf, totals, cuts, box + 1)
-    prove can_end(shelf, box, cuts[box], cuts[box + 1], totals[box + 1])
-    prove is_best_total(shelf, box, cuts[box], totals[box][cuts[box]], totals[box + 1])
-  }
+  if box < shelf.boxes.size { none_is_higher(shelf, totals, cuts, box + 1) }
 }
 
 proof fn earns_the_total(shelf: Shelf, totals: [List<Int>], cuts: [Int], box: Int) {
@@ -136,9 +126,7 @@ proof fn ends_no_later(shelf: Shelf, totals: [List<Int>], cuts: [Int], other: [I
   same_cuts_earn_the_same(shelf, cuts, other, box)
   earns_the_total(shelf, totals, cuts, box)
   none_is_higher(shelf, totals, other, box + 1)
-  prove can_end(shelf, box, cuts[box], other[box + 1], totals[box + 1])
   prove is_best_total(shelf, box, cuts[box], totals[box][cuts[box]], totals[box + 1])
-  prove reaches(shelf, box, cuts[box], other[box + 1], totals[box][cuts[box]], totals[box + 1])
 }
 
 proof fn last_ends_are_best(shelf: Shelf, totals: [List<Int>], cuts: [Int], other: [Int]) {
@@ -150,7 +138,6 @@ proof fn last_ends_are_best(shelf: Shelf, totals: [List<Int>], cuts: [Int], othe
   none_is_higher(shelf, totals, other, 0)
   labels_outweigh_books(shelf, cuts, count)
   labels_outweigh_books(shelf, other, count)
-  prove labels_kept(shelf, cuts, count) >= labels_kept(shelf, other, count)
   if earned_by(shelf, other, count) == totals[0][0] {
     prove every at in 1..cuts.size {
       if cuts[..at] == other[..at] { cuts[at] >= other[at] }

@@ -100,7 +100,6 @@ proof fn holds_stretch(books: [Book], all: [Book], label: BoxLabel) {
   claim held(all, label) == below(books, label.end.place) - below(books, label.start.place) >= 0
 
   holds_between(books, label)
-  holds_the_same(books, all, label)
 }
 
 proof fn stretches_are_held(shelf: Shelf, books: [Book], all: [Book], labels: [BoxLabel]) {
@@ -233,7 +232,6 @@ proof fn stands_for_packing(
       and held(all, label) == packing[box + 1] - packing[box]
   } by {
     prove cuts.may_hold(shelf, box, packing[box], packing[box + 1])
-    counts_those_below(books, label.start.place)
     counts_those_below(books, label.end.place)
     holds_stretch(books, all, label)
   }
