@@ -2,7 +2,7 @@
 
 Call numbers for a library that keeps its books in traveling boxes. It sorts a packing list, finds
 the fewest books to move in a misordered box, coins author marks for new titles, and prints labels
-for spines and for boxes.
+for spines and for boxes. Given the labels that are on the boxes, it puts gifts and strays away.
 
 Build it with `stet build -o tmp/bookbox`.
 
@@ -72,8 +72,39 @@ into new boxes of at most N, which also mends boxes whose ranges overlap.
     | v.2       | v.10      |
     +-----------+-----------+
 
-The exit code is 1 if the list is refused, and the message names the line. It's 2 for a bad command
-line or input that can't be read, and 3 if the output couldn't be written.
+The exit code is 1 if the list or the labels are refused, and the message names the line that's at
+fault, if one is. It's 2 for a bad command line or input that can't be read, and 3 if the output
+couldn't be written.
+
+## Keeping the labels that are on the boxes
+
+`sort`, `moves` and `ranges` take `--labels LABELS`, a file such as `ranges` prints. Every book then
+goes to the box whose label it fits. A heading that has no label, such as `[Gifts]`, is a pile to put
+away, and a line such as `Box 9: empty` is a spare box.
+
+With `--per-box N` too, no box holds more than N. Borders shift and spares are used so as to change
+the fewest labels, and then to take the fewest books out of their boxes. If the books can't fit, the
+message says how many boxes they need.
+
+    $ tmp/bookbox ranges tmp/marked.txt > tmp/labels.txt
+    $ printf '[Gifts]\nJ 100 A2\n' | cat tmp/marked.txt - > tmp/gifts.txt
+    $ tmp/bookbox moves --labels tmp/labels.txt --per-box 4 tmp/gifts.txt
+    Box 1: take out 1 of 4 books
+      take J 599.63 M425 (line 5) for Box 2
+    Box 1: move 2 of 4 books
+      put J 100 A2 (line 14) from Gifts first
+      put J 599.63 M42 v.10 (line 2) right after J 599.63 M42 v.2 (line 4)
+    Box 2: move 1 of 3 books
+      put J 599.63 M425 (line 5) from Box 1 first
+    Box 3: in order
+    Box 1: new label: before J 599.63 M425
+    Box 2: new label: from J 599.63 M425, before J 916
+
+Given the same options, `sort` prints the list after those moves, and `ranges` prints the next LABELS.
+Save those under new names, since the shell would empty a file before it was read.
+
+When a box is too full, time and memory grow with the books times the boxes. 10,000 books in 250
+boxes take a tenth of a second, and 100,000 in 2,500 take 6 seconds and 2 GB.
 
 ## What's proved, and what's tested
 
@@ -81,12 +112,12 @@ These are proved, for every input. The numbers are those of the rules in NOTES.m
 
 - **Order (1).** Call numbers compare part by part, with subject and mark digits as decimal fractions
   of any length and volumes as whole numbers.
-- **Sorting (2).** `sort` prints just the book lines that it read, each as many times, from the text
-  that comes in to the text that goes out. Each box's books are in order, and copies keep the order
-  that they had. With `--per-box`, all the books are in order, no box is empty or too full, copies
-  share a box, and a list that can be read is refused exactly when a call number has more copies
-  than a box holds. Where the headings fall, as they're read and printed, is only tested, and so is
-  that new boxes are as full as they can be.
+- **Sorting (2).** Without `--labels`, `sort` prints just the book lines that it read, each as many
+  times, from the text that comes in to the text that goes out. Each box's books are in order, and
+  copies keep the order that they had. With `--per-box`, all the books are in order, no box is empty
+  or too full, copies share a box, and a list that can be read is refused exactly when a call number
+  has more copies than a box holds. Where the headings fall, as they're read and printed, is only
+  tested, and so is that new boxes are as full as they can be.
 - **Moves (3).** Making the planned moves, one after another, puts the box in order, and no shorter
   list of moves does. Turning the plan into printed instructions is only tested.
 - **New marks (4).** A new title's mark is strictly between the marks of its alphabetical neighbors,
@@ -99,13 +130,32 @@ These are proved, for every input. The numbers are those of the rules in NOTES.m
   its letter.
 - **No renumbering (5).** `coin` prints every line, in its place. A line changes exactly when it's a
   book that has no mark, and then only by getting its new mark in place of the first `?`.
-- **Ranges (6).** Given a list that can be read, `ranges` succeeds exactly when each box's books all
-  come before those of the next box that has any. Then every possible call number fits exactly one
-  label, each book fits its own box's, and each label is printed beside its own box.
-- **Shortest labels (7).** Each label but the first starts at a beginning of its box's first call
-  number, and the label before it ends there. Cut any shorter, with the collection, the subject's
-  three digits and the volume kept whole, that beginning would let in a book of the box before. Its
-  text is a beginning of the call number's text. The "from" and "before" around it are only tested.
+- **Ranges (6).** Given no `--labels` and a list that can be read, `ranges` succeeds exactly when
+  each box's books all come before those of the next box that has any. Then every possible call
+  number fits exactly one label, each book fits its own box's, and each label is printed beside its
+  own box.
+- **Shortest labels (7).** Without `--labels`, each label but the first starts at a beginning of its
+  box's first call number, and the label before it ends there. Cut any shorter, with the collection,
+  the subject's three digits and the volume kept whole, that beginning would let in a book of the
+  box before. Its text is a beginning of the call number's text. The "from" and "before" around it
+  are only tested.
+- **Repacking (8).** Each call number fits exactly one of the labels that were read, and exactly one
+  of those after the repacking, which name the same boxes in the same order. `sort` prints just the
+  book lines that were read, each as many times and all in order, with copies as they were listed.
+  Each book is in the box whose label it fits. Reading and printing a label's words are only tested,
+  and so are the headings, and that the three commands are given the same labels.
+- **Fewest new labels (9).** No box is overfull, and none whose label changes is empty. No other
+  labels that keep those rules change fewer, and a list that can be read is only refused if there
+  are none. If every box has room, no label changes. The number in "needs 5 boxes" is only tested.
+- **Ties and borders (7).** These are proved of two steps of a repacking. The search breaks ties by
+  the fewest books taken out, and then by the fullest first boxes. The step after it keeps a border
+  that still has the right books before it, and makes any other as short as it can be. That the
+  commands print what those steps chose is only tested, and so is which box a book is listed in.
+- **A repacking's moves (10).** A box's plan moves every arriving book, and puts no book after one
+  that has yet to arrive. It leaves the box in order with copies as they were listed, and no shorter
+  plan does. The proof imagines each arriving book lying in the box, at its place in the list, until
+  it's moved. Which books are taken out and arrive, and so that following the printed moves gives
+  what `sort` prints, is only tested.
 
 Every proof starts from what a call number's text is read as. That reading is only tested, and so
 are which lists can't be read, the spine labels, the messages, the command line and the exit codes.
@@ -118,4 +168,6 @@ functions' `require` lines are checked at run time, wherever the compiler hasn't
 The tests generate whole lists. They compare what `sort` prints with a plain version, follow the
 printed moves and compare their number with a search, check every new mark and each refusal for lack
 of room, and read printed range labels back and cut them shorter. Others type each name in two
-ways, and expect it to file the same. A script takes 150,000 books through every command.
+ways, and expect it to file the same. With `--labels`, all three commands are compared with a model
+that tries every packing. One script takes 150,000 books through every command, and another repacks
+10,000 in 250 labeled boxes.
