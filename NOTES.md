@@ -1,17 +1,19 @@
 # Notes
 
 ## Open questions about the spec
-- **Does a border that "stays as written" keep its case and idle zeros?** We assume so, since that's
-  what is on the box. `before j 599.630` is printed again just like that.
-- **Does `from 600, before 600` run backward?** We assume so, and refuse it. A box that's meant to
-  hold nothing is labeled `empty`.
+- **What if an author's mark can't be used in the new subject?** It may be on the wrong side of a
+  neighbor there, or be another title's. The ticket says to lend it, but that would break rule 4, so
+  we keep the rule and coin the book a mark as usual. We don't try the author's higher marks.
+- **Who borrows when two new titles can't both?** They may be by one author, or their authors' marks
+  may be equal or out of order. We assume that the title that files first does.
 
 ## Rules that must always hold
 1. Digits in subject numbers and author marks sort as decimal fractions, and volumes as whole
    numbers.
 2. Sorting a list never loses or repeats a book.
 3. The moves put a box in order, and no fewer moves would.
-4. A new mark falls strictly between its alphabetical neighbors, and is no other title's mark.
+4. A new mark falls strictly between its alphabetical neighbors, and is no other title's mark in its
+   collection and subject. That goes for a borrowed mark too.
 5. Coining a mark never renumbers a book.
 6. Each distinct call number fits exactly one box label, and each book fits its own box's.
 7. A new or shifted border can't be cut shorter and still tell its box from the one before. With
@@ -21,6 +23,7 @@
 9. A repacking leaves no box overfull, and no allowed packing changes fewer labels. If every box has
    room, no label changes.
 10. Following a repacking's moves gives each box the books that `sort` prints for it, in order.
+11. A list in which no new book has a mark to borrow is coined just as if marks were never lent.
 
 ## Other rules that a user would notice
 Call numbers and lists:
@@ -58,6 +61,9 @@ Labels that are on the boxes (`--labels`):
 - A line that isn't a label is refused, and so are a repeated name, and ranges that leave a gap,
   overlap, run backward or don't cover every call number. The first may be `from 000`, since nothing
   comes before that. A file with only spares, or no labels, covers nothing.
+- `from 600, before 600` runs backward. A box that's meant to hold nothing is labeled `empty`.
+- A border that stays as written keeps its case and idle zeros, so `before j 599.630` is printed again
+  just like that.
 - Books above the first heading count as listed under `Unnamed box`, along with any under that heading.
 - A heading that LABELS lacks is a pile to put away. A labeled box that the list lacks has no books yet.
 - With `--per-box`, borders may shift and spares may be used. Boxes keep their names and order, none
@@ -89,7 +95,19 @@ Marks:
   may be on its wrong side, but its own mark is never given out.
 - A new mark is the letter that the book files under, and at least one digit. If its neighbors leave
   no room for such a mark, the list is refused, and the message names them.
-- A new mark follows a simplified Library of Congress Cutter table if that fits, and otherwise stays
-  close to it.
+- A new mark that isn't borrowed follows a simplified Library of Congress Cutter table if that fits,
+  and otherwise stays close to it.
 - Marks may grow long. Titles that are coined one run at a time, always at the same end of a gap, gain
   a digit for every three or so. Coining them in one run keeps them short.
+
+Borrowed marks:
+- A new title whose author has no marked book in its collection and subject borrows the author's mark
+  from any other, wherever it's listed. It's printed as any new mark is, and no volume comes with it.
+- Two authors are the same if they file the same. A book with no author neither borrows nor lends.
+- Only marks that the list had before the run are lent, and only those that are the letter that the
+  author files under and at least one digit, not counting idle zeros. Of those, the lowest is lent.
+- Titles borrow in alphabetical order, each only if rule 4 then holds with the marked books and the
+  titles that have borrowed so far. The rest are coined around them, so borrowing never gets a list
+  refused.
+- Volumes and copies share their title's mark, borrowed or not. `| | Milk` files just as
+  `| Milk | Milk` does, so it counts as a copy of that book.
