@@ -1,9 +1,9 @@
 // Gives an author mark to each new title in a packing list, where a ? stands in for its mark. A
 // title's neighbors are the books in its collection and subject, whichever boxes they're in.
-part mark_rules, proofs/coining, proofs/gaps
+part lending, mark_rules, proofs/coining, proofs/gaps
 
 import ./call_number { Mark, Subject }
-import ./filing { Name }
+import ./filing { Author, Name }
 import ./marks { Gap }
 import ./packing_list { Entry, Refusal }
 import ./typing

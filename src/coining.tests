@@ -95,6 +95,44 @@ test "two boxes with one name are refused, as by every other command" {
   }
 }
 
+// Each line that's offered a mark, and that mark.
+fn offers_for(lines: [Str]) -> Text {
+  offers = offered_marks(packing_list.entries(lines.join("\n")))
+  offers.map((line_number, mark) => "{line_number}:{mark}").sorted().join(" ")
+}
+
+test "a new book is offered its author's lowest mark from any other collection or subject" {
+  expect offers_for([
+    "J 510 ? | Mbiti | Ants",
+    "510 M5 | Mbiti | Bees",
+    "520 m4190 v.2 | MBÍTI",
+    "530 M42 | Mbiti | Cats",
+    "510.1 ? | Mbiti | Dogs",
+    "510.1 ? | Mbiti, Joy | Eels",
+  ]) == "1:M419 5:M419"
+}
+
+test "only a mark of the author's letter and a digit is offered" {
+  odd = "510 {each("K5", "N1", "M", "M00", "?")} | Mbiti | Ants"
+  expect offers_for([odd, "520 ? | Mbiti | Bees"]) == ""
+  expect offers_for([odd.replace("?", "M7"), "520 ? | Mbiti | Bees", "530 M07 | Mbiti"]) == "2:M07"
+}
+
+test "any marked book by the author in the same subject stops an offer" {
+  here = "j 520.0 {each("M6", "K5", "M")} | MBITI"
+  expect offers_for(["510 M42 | Mbiti | Ants", "J 520 ? | Mbiti | Bees", here]) == ""
+}
+
+test "a book with no author has no part in an offer, though it files like an author" {
+  expect offers_for(["510 M6 | | Milk", "520 ? | Milk | Goats", "530 ? | | Milk"]) == ""
+  expect offers_for([
+    "510 M6 | Milk | Cows",
+    "520 ? | Milk | Goats",
+    "520 M7 | | Milk",
+    "530 ? | | Milk",
+  ]) == "2:M6"
+}
+
 test "a new book keeps the rest of its call number" (number: call_number.CallNumber) {
   volume = if number.volume == call_number.no_volume { "" } else { "v.{number.volume}" }
   coined = coin("{number.collection} {number.subject} ? {volume}| Muli? | Lions?")

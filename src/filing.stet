@@ -15,21 +15,30 @@ pub type Name {
 
 Name is Ordered
 
+// An author as filed, so that two spellings of one author are equal.
+pub data Author { surname: Text, forenames: Text }
+
+// Returns none for a book that has no author.
+pub fn author_of(typed_author: Str) -> Author? {
+  author = typing.normalize(typed_author)
+  if author.is_empty() { return none }
+
+  (surname, forenames) = author.cut(',')
+  Author { surname: key(surname), forenames: key(forenames else "") }
+}
+
 // Returns none unless the book files under a letter from A to Z, as marks do.
 pub fn name_of(typed_author: Str, typed_title: Str) -> Name? {
-  author = typing.normalize(typed_author)
   title = typing.normalize(typed_title)
-  (surname, forenames) = author.cut(',')
   title_key = key(without_article(title))
-  heading = if author.is_empty() { title_key } else { key(surname) }
+  (heading, forenames) = match author_of(typed_author) {
+    some(author) => (author.surname, author.forenames)
+    none => (title_key, "")
+  }
+
   if heading.get(0) is not some('a'..='z') { return none }
 
-  Name {
-    heading,
-    forenames: key(forenames else ""),
-    title: title_key,
-    spelling: spelling_of(title),
-  }
+  Name { heading, forenames, title: title_key, spelling: spelling_of(title) }
 }
 
 // The title in lower case, with no spaces beside its punctuation.

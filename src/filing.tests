@@ -91,6 +91,14 @@ test "a title is the same in capitals, and with any spaces around its signs" (pi
   expect name("Ali", "İki {title}") == name("Ali", "iki {title}")
 }
 
+test "two authors are the same if they file the same" {
+  expect author_of(each("MBÍTI,Joy", " Mbiti ,  Joy. ", "\u{200b}Mbiti, Joy"))
+    == author_of("Mbiti, Joy")
+  expect author_of(each("Mbiti, John", "Mbiti, J.", "Mbiti", "Mbiti Joy"))
+    != author_of("Mbiti, Joy")
+  expect author_of(each("", " \t", "\u{a0}\u{200e}")) is none
+}
+
 test "a book that doesn't file under a letter has no name" {
   expect name_of(each("", "Толстой", "50 Cent", "?"), "101 Camels") is none
   expect name_of("", "") is none
