@@ -10,6 +10,14 @@ pub spec fn is_inside(mark: Mark, gap: Gap) -> Bool {
     and if gap.high is some(high) { mark < high } else { true }
 }
 
+pub fn Gap.holds(self, mark: Mark) -> Bool {
+  claim result == is_inside(mark, self)
+
+  if @low is some(low) and mark <= low { return false }
+  high = @high else return true
+  mark < high
+}
+
 // True if the gap holds a mark with this initial. A bare letter is never coined, since nothing
 // with that initial could then go before it.
 pub fn Gap.has_room(self, initial: Initial) -> Bool {
@@ -50,6 +58,22 @@ pub fn coin(wanted: [Mark], gap: Gap, taken: Set<Mark>) -> List<Mark> {
   before = coin(wanted[..middle], Gap { ..gap, high: mark }, taken)
   after = coin(wanted[middle + 1..], Gap { ..gap, low: mark }, taken)
   before + [mark] + after
+}
+
+// The same, but a title that has borrowed a mark keeps it, and the others go around those. The
+// borrowed marks are in order, and inside the gap.
+pub fn coin_around(borrowed: [Mark?], wanted: [Mark], gap: Gap, taken: Set<Mark>) -> List<Mark> {
+  require borrowed.size == wanted.size
+
+  var coined = List<Mark>(), rest = gap
+  for at, loan in borrowed {
+    mark = loan else continue
+    coined.extend(coin(wanted[coined.size..at], Gap { ..rest, high: mark }, taken))
+    coined.push(mark)
+    rest.low = mark
+  }
+
+  coined + coin(wanted[coined.size..], rest, taken)
 }
 
 fn choose(wanted: Mark, gap: Gap, taken: Set<Mark>) -> Mark {
