@@ -106,6 +106,8 @@ fn new_marks(take listed: List<Entry>) -> Map<Int, Mark> {
     }
   }
 
+  offers = offered_marks(listed)
+
   // The groups are copies, so the list is freed here.
   subjects = (take listed).group_by(entry => subject_of(entry))
   var marks_by_line = Map<Int, Mark>()
@@ -124,7 +126,7 @@ fn new_marks(take listed: List<Entry>) -> Map<Int, Mark> {
 
     if books.all(entry => entry.number.mark is not none) { continue }
     spec earlier = marks_by_line
-    coin_in_subject(books, edit marks_by_line)
+    coin_in_subject(books, offers, edit marks_by_line)
     prove every book in entries {
       if subject_of(book) != subject
           and is_well_marked(book, same_subject(book, entries), earlier) {
@@ -147,7 +149,7 @@ spec fn has_new_book(entries: [Entry], line_number: Int) -> Bool {
 }
 
 // Adds a mark for the line of each entry that has none.
-fn coin_in_subject(entries: [Entry], edit marks_by_line: Map<Int, Mark>) {
+fn coin_in_subject(entries: [Entry], offers: Map<Int, Mark>, edit marks_by_line: Map<Int, Mark>) {
   proved require entries.all_distinct(entry => entry.line_number)
   claim if fails {
     any book in entries { cannot_be_marked(book, entries) }
@@ -168,7 +170,7 @@ fn coin_in_subject(entries: [Entry], edit marks_by_line: Map<Int, Mark>) {
   }
 
   new_titles = new_titles_in(entries)
-  marks_by_name = marks_for_titles(new_titles, entries)
+  marks_by_name = marks_for_titles(new_titles, entries, offers_by_name(new_titles, offers))
   for at, title in new_titles {
     invariant every done in 0..at {
       marks_by_line.get(new_titles[done].line_number) == marks_by_name.get(new_titles[done].name)
@@ -202,7 +204,11 @@ fn new_titles_in(entries: [Entry]) -> List<NewTitle> {
 }
 
 // Returns a mark for each of these titles' names. `entries` has all the books in their subject.
-fn marks_for_titles(new_titles: [NewTitle], entries: [Entry]) -> Map<Name, Mark> {
+fn marks_for_titles(
+  new_titles: [NewTitle],
+  entries: [Entry],
+  offers: Map<Name, Mark>,
+) -> Map<Name, Mark> {
   claim if succeeds { are_marks_for(result, new_titles, entries) }
   claim if fails {
     any title in new_titles { is_crowded_out(title.name, entries) }
@@ -211,14 +217,18 @@ fn marks_for_titles(new_titles: [NewTitle], entries: [Entry]) -> Map<Name, Mark>
   shelf = shelf_of(entries)
 
   // A book with no name is nobody's neighbor, but its mark is taken all the same.
-  taken = Set.of(entries.filter_map(entry => entry.number.mark))
+  var taken = Set.of(entries.filter_map(entry => entry.number.mark))
 
   // Another volume or copy of a title shares its mark.
   var marks_by_name = lowest_marks(shelf)
   unmarked = each_once(new_titles.filter(title => not marks_by_name.has(title.name)))
   proof no_room_crowds_out(shelf, entries)
   spec in_use = taken
-  coined = coin_on_shelf(unmarked, shelf, taken)
+
+  // All the borrowing comes first, so that no mark is coined that a later title could have
+  // borrowed.
+  borrowed = borrow(unmarked, offers, shelf, edit taken)
+  coined = coin_on_shelf(unmarked, borrowed, shelf, taken)
   for at, mark in coined {
     invariant every done in 0..at { marks_by_name.get(unmarked[done].name) == coined[done] }
 
@@ -277,7 +287,12 @@ fn each_once(take titles: List<NewTitle>) -> List<NewTitle> {
 }
 
 // Returns a mark for each title, and goes through the shelf a gap at a time.
-fn coin_on_shelf(titles: [NewTitle], shelf: [Shelved], take taken: Set<Mark>) -> List<Mark> {
+fn coin_on_shelf(
+  titles: [NewTitle],
+  borrowed: [Mark?],
+  shelf: [Shelved],
+  take taken: Set<Mark>,
+) -> List<Mark> {
   spec in_use = old taken
   proved require is_filed(shelf), are_new(titles, shelf)
   claim if fails {
@@ -310,7 +325,8 @@ fn coin_on_shelf(titles: [NewTitle], shelf: [Shelved], take taken: Set<Mark>) ->
       rest.size
     }
 
-    fresh = coin_in_gap(rest[..count], shelf, place, taken)
+    fresh =
+      coin_in_gap(rest[..count], borrowed[coined.size..coined.size + count], shelf, place, taken)
     taken.extend(fresh)
     coined.extend(fresh)
   }
@@ -350,7 +366,13 @@ fn new_title(entry: Entry) -> NewTitle {
 }
 
 // The titles are in alphabetical order, and `place` shelved books come before each of them.
-fn coin_in_gap(titles: [NewTitle], shelf: [Shelved], place: Size, taken: Set<Mark>) -> List<Mark> {
+fn coin_in_gap(
+  titles: [NewTitle],
+  borrowed: [Mark?],
+  shelf: [Shelved],
+  place: Size,
+  taken: Set<Mark>,
+) -> List<Mark> {
   proved require is_filed(shelf), place <= shelf.size, is_gap_for(titles, shelf, place)
   claim if fails {
     any title in titles { has_no_room(title.name, shelf) }
@@ -383,5 +405,5 @@ fn coin_in_gap(titles: [NewTitle], shelf: [Shelved], place: Size, taken: Set<Mar
     }
   }
 
-  marks.coin(wanted, gap, taken)
+  marks.coin_around(borrowed, wanted, gap, taken)
 }

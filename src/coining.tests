@@ -133,6 +133,67 @@ test "a book with no author has no part in an offer, though it files like an aut
   ]) == "2:M6"
 }
 
+test "a mark that's on the wrong side of a neighbor, or is in use, isn't borrowed" {
+  (neighbor, marks) = each(
+    ("M5 | Mazrui | Cats", "M5 M55"),
+    ("M4 | Muli | Cats", "M4 M35"),
+    ("M42 | Mazrui | Cats", "M42 M46"),
+    ("M42 | Muli | Cats", "M42 M35"),
+    ("M42", "M42 M35"),
+  )
+  expect marks_for(["510 M42 | Mbiti | Ants", "520 {neighbor}", "520 ? | Mbiti | Bees"])
+    == "M42 {marks}"
+}
+
+test "a higher mark isn't borrowed in place of the lowest" {
+  expect marks_for([
+    "510 M42 | Mbiti | Ants",
+    "510 M7 | Mbiti | Bees",
+    "520 M5 | Mazrui | Cats",
+    "520 ? | Mbiti | Dogs",
+  ]) == "M42 M7 M5 M55"
+}
+
+test "of an author's new titles in one subject, the one that files first borrows" {
+  expect marks_for(["510 M42 | Mbiti | Bees", "520 ? | Mbiti | Zebras", "520 ? | Mbiti | Ants"])
+    == "M42 M46 M42"
+}
+
+test "of two authors whose marks are equal or out of order, the one that files first borrows" {
+  expect marks_for([
+    "510 M5 | Mbiti | Ants",
+    "520 {each("M4", "M5")} | Muli | Bees",
+    "530 ? | Muli | Cats",
+    "530 ? | Mbiti | Dogs",
+  ]).ends_with(" M85 M5")
+}
+
+test "other new titles make way for a borrowed mark, even from another gap of a misfiled shelf" {
+  expect marks_for(["510 M2 | Mbiti | Ants", "520 ? | Mazrui | Bees", "520 ? | Mbiti | Cats"])
+    == "M2 M15 M2"
+  expect marks_for([
+    "510 M39 | Muli | Ants",
+    "520 ? | Mazrui | Bees",
+    "520 M9 | Mbiti | Cats",
+    "520 M1 | Moi | Dogs",
+    "520 ? | Muli | Eels",
+  ]) == "M39 M395 M9 M1 M39"
+}
+
+test "a refusal names the marked books that leave no room, and not one that borrows" {
+  list = "510 B7 | Baker\n520 B5 | Abdi\n520 C5 | Clark\n520 ? | Ali | Ants\n520 ? | Baker | Bees"
+  expect coin(list) fails Refusal {
+    line_number: 4,
+    reason: "no mark that begins with A fits after B5 (line 2) and before C5 (line 3)",
+  }
+}
+
+test "a book with no author that files just as a borrower does is its copy, in either order" {
+  (first, second) = each(("Milk", ""), ("", "Milk"))
+  expect marks_for(["510 M6 | Milk | Goats", "520 ? | {first} | Milk", "520 ? | {second} | Milk"])
+    == "M6 M6 M6"
+}
+
 test "a new book keeps the rest of its call number" (number: call_number.CallNumber) {
   volume = if number.volume == call_number.no_volume { "" } else { "v.{number.volume}" }
   coined = coin("{number.collection} {number.subject} ? {volume}| Muli? | Lions?")

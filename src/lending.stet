@@ -1,5 +1,5 @@
-// Finds the marks that new books could borrow from their authors' books in other subjects. Whether
-// one fits among its new neighbors is decided later, as each subject is coined.
+// Gives an author the same mark in every subject. A new book is offered the mark from its author's
+// other books, and borrows it if it fits among its own neighbors.
 part of coining
 
 // Returns the mark that each new book is offered, if any, by its line number.
@@ -25,4 +25,41 @@ fn lendable_mark(book: Entry, author: Author) -> Mark? {
   } else {
     none
   }
+}
+
+// A title's volumes and copies borrow as one.
+fn offers_by_name(titles: [NewTitle], offers: Map<Int, Mark>) -> Map<Name, Mark> {
+  var by_name = Map<Name, Mark>()
+  for title in titles {
+    if offers.get(title.line_number) is some(mark) { by_name[title.name] = mark }
+  }
+
+  by_name
+}
+
+// Returns the mark that each title borrows, if any, and adds those to `taken`. The titles are in
+// alphabetical order, so of two whose offers clash, the first borrows.
+fn borrow(
+  titles: [NewTitle],
+  offers: Map<Name, Mark>,
+  shelf: [Shelved],
+  edit taken: Set<Mark>,
+) -> List<Mark?> {
+  var borrowed = List<Mark?>(), last_in_gap = Map<Int, Mark>()
+  for title in titles {
+    var loan: Mark? = none
+    if offers.get(title.name) is some(mark) {
+      place = shelf.partition_point(book => book.name < title.name)
+      low = last_in_gap.get(place) else shelf.get(place - 1)?.mark
+      gap = Gap { low, high: shelf.get(place)?.mark }
+      if gap.holds(mark) and taken.add(mark) {
+        last_in_gap[place] = mark
+        loan = mark
+      }
+    }
+
+    borrowed.push(loan)
+  }
+
+  borrowed
 }

@@ -103,6 +103,149 @@ test "coin changes only the ? that stands for a mark" with scenarios {
   })
 }
 
+test "coin gives an author's first book in a subject the mark that the author has elsewhere"
+    with scenarios {
+  input = """
+    J 599.63 M42 | Mbiti, Joy | Camels of the North
+    J 398.2 A23 | Abdi, Hawa | Tales from the Well
+    J 398.2 ? | Mbiti, Joy | Hare and Hyena
+    J 398.2 O34 | Odhiambo, Tom | Lake Stories
+    """
+  with_tool(() => {
+    expect run_command("coin", input: input) == printed([
+      "J 599.63 M42 | Mbiti, Joy | Camels of the North",
+      "J 398.2 A23 | Abdi, Hawa | Tales from the Well",
+      "J 398.2 M42 | Mbiti, Joy | Hare and Hyena",
+      "J 398.2 O34 | Odhiambo, Tom | Lake Stories",
+    ])
+  })
+}
+
+test "coin borrows from any collection and box, however the author and the mark are spelled"
+    with scenarios {
+  input = """
+    [Gifts]
+    J 599.63 ? | MBÍTI,Joy | Young Camels
+
+    [Box 1]
+    599.63 m420 v.3 | Mbiti, Joy | Camels of the North
+    """
+  with_tool(() => {
+    expect run_command("coin", input: input) == printed([
+      "[Gifts]",
+      "J 599.63 M42 | MBÍTI,Joy | Young Camels",
+      "",
+      "[Box 1]",
+      "599.63 m420 v.3 | Mbiti, Joy | Camels of the North",
+    ])
+  })
+}
+
+test "coin borrows the lowest of an author's marks" with scenarios {
+  input = """
+    510 M5 | Mbiti, Joy | Counting
+    520 M42 | Mbiti, Joy | Stars
+    530 M419 | Mbiti, Joy | Light
+    540 ? | Mbiti, Joy | Salt
+    """
+  with_tool(() => {
+    expect run_command("coin", input: input) == printed([
+      "510 M5 | Mbiti, Joy | Counting",
+      "520 M42 | Mbiti, Joy | Stars",
+      "530 M419 | Mbiti, Joy | Light",
+      "540 M419 | Mbiti, Joy | Salt",
+    ])
+  })
+}
+
+test "coin borrows no mark that has the wrong letter or no digit" with scenarios {
+  input = """
+    510 K5 | Mbiti, Joy | Counting
+    520 M | Mbiti, Joy | Stars
+    530 M0 | Mbiti, Joy | Light
+    540 M7 | Mbiti, Joy | Salt
+    550 ? | Mbiti, Joy | Rocks
+    510 A | Abdi, Hawa | Adding
+    560 ? | Abdi, Hawa | Fossils
+    """
+  with_tool(() => {
+    expect run_command("coin", input: input) == printed([
+      "510 K5 | Mbiti, Joy | Counting",
+      "520 M | Mbiti, Joy | Stars",
+      "530 M0 | Mbiti, Joy | Light",
+      "540 M7 | Mbiti, Joy | Salt",
+      "550 M7 | Mbiti, Joy | Rocks",
+      "510 A | Abdi, Hawa | Adding",
+      "560 A23 | Abdi, Hawa | Fossils",
+    ])
+  })
+}
+
+test "coin lends nothing between namesakes, or to or from a book with no author" with scenarios {
+  input = """
+    599.63 M42 | Mbiti, Joy | Camels of the North
+    398.2 ? | Mbiti, John | Proverbs
+    916 M2 | | Maps
+    912 ? | | Maps
+    913 ? | Maps | Old Roads
+    636 M6 | Milk | Goats
+    637 ? | | Milk
+    """
+  with_tool(() => {
+    expect run_command("coin", input: input) == printed([
+      "599.63 M42 | Mbiti, Joy | Camels of the North",
+      "398.2 M35 | Mbiti, John | Proverbs",
+      "916 M2 | | Maps",
+      "912 M37 | | Maps",
+      "913 M37 | Maps | Old Roads",
+      "636 M6 | Milk | Goats",
+      "637 M55 | | Milk",
+    ])
+  })
+}
+
+test "coin gives volumes and copies their title's mark, borrowed or not" with scenarios {
+  input = """
+    599.63 M42 | Mbiti, Joy | Camels of the North
+    398.2 M6 v.1 | Mbiti, Joy | Hare and Hyena
+    398.2 ? v.2 | Mbiti, Joy | Hare and Hyena
+    823 ? v.1 | Mbiti, Joy | The Long Walk
+    823 ? v.2 | Mbiti, Joy | The Long Walk
+    823 ? v.2 | Mbiti, Joy | The Long Walk
+    """
+  with_tool(() => {
+    expect run_command("coin", input: input) == printed([
+      "599.63 M42 | Mbiti, Joy | Camels of the North",
+      "398.2 M6 v.1 | Mbiti, Joy | Hare and Hyena",
+      "398.2 M6 v.2 | Mbiti, Joy | Hare and Hyena",
+      "823 M42 v.1 | Mbiti, Joy | The Long Walk",
+      "823 M42 v.2 | Mbiti, Joy | The Long Walk",
+      "823 M42 v.2 | Mbiti, Joy | The Long Walk",
+    ])
+  })
+}
+
+test "coin doesn't lend a mark that it has just coined" with scenarios {
+  input = """
+    J 599.63 M42 | Mbiti, Joy | Camels of the North
+    J 599.63 ? | Muli, Ann | A Calf Called Dust
+    J 599.63 M43 | Mwangi, Grace | Hippos
+    J 636.295 ? | Muli, Ann | Milking
+    J 916.762 ? | Mwangi, Grace | Rivers of Kenya
+    J 916.762 ? | Mbiti, Joy | Northern Roads
+    """
+  with_tool(() => {
+    expect run_command("coin", input: input) == printed([
+      "J 599.63 M42 | Mbiti, Joy | Camels of the North",
+      "J 599.63 M425 | Muli, Ann | A Calf Called Dust",
+      "J 599.63 M43 | Mwangi, Grace | Hippos",
+      "J 636.295 M85 | Muli, Ann | Milking",
+      "J 916.762 M43 | Mwangi, Grace | Rivers of Kenya",
+      "J 916.762 M42 | Mbiti, Joy | Northern Roads",
+    ])
+  })
+}
+
 test "spines draws each call number as the list spells it" with scenarios {
   input =
     "[One]\nJ 599.63 M42 v.2 | Mwangi\n636.29508967 K50\n[Spare]\n[Two]\n" + "910 B3\n".repeat(7)
