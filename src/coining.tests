@@ -374,3 +374,61 @@ test "in any list, each new mark is right for its subject, and nothing else chan
 
   expect coined == lines.map(line => "{line}\n").join("")
 }
+
+// The lowest mark that the title's author has to lend, unless the author has a mark in this
+// subject.
+fn offer_for(title: Int, subject: Int, rows: [Row]) -> Text? {
+  own = rows.filter(row => row.kind is :old(other, _) and other / 3 == title / 3)
+  if own.any(row => row.subject == subject) { return none }
+
+  own
+    .filter_map(row => row.old_mark())
+    .filter(mark => mark.size > 1 and mark[0] == authors[title / 3][0])
+    .min()
+}
+
+// The marks that a librarian would write in by hand, going through a subject's titles in order.
+fn borrowed_by_hand(subject: Int, rows: [Row]) -> Map<Int, Text> {
+  here = rows.filter(row => row.subject == subject)
+  var shelf = old_shelf(rows, subject), borrowed = Map<Int, Text>()
+  for title in 0..18 {
+    if not here.any(row => row.kind is :new(other) and other == title) { continue }
+    mark = offer_for(title, subject, rows) else continue
+    if here.any(row => row.old_mark() == mark) or borrowed.values().has(mark) { continue }
+    if shelf.filter(book => book.0 < title).max() is some((_, low)) and mark < low { continue }
+    if shelf.filter(book => book.0 > title).min() is some((_, high)) and high < mark { continue }
+    shelf.push((title, mark))
+    borrowed[title] = mark
+  }
+
+  borrowed
+}
+
+// A list of one subject has nothing to borrow, so this also shows that the other books are coined
+// by the usual rules.
+test "any list is coined as its subjects would be alone, with the borrowed marks written in" (
+  drawn: List<Row>,
+  is_tidy: Bool,
+) {
+  rows = if is_tidy { tidied(drawn) } else { drawn }
+  list = rows.map(row => row.line(row.old_mark() else "?")).join("\n")
+  var expected: List<Text> = List.filled(rows.size, "")
+  for subject in 0..3 {
+    borrowed = borrowed_by_hand(subject, rows)
+    var places = List<Int>(), lines = List<Text>()
+    for at, row in rows {
+      if row.subject != subject { continue }
+      places.push(at)
+      lines.push(row.line(row.old_mark() else borrowed.get(row.title() else -1) else "?"))
+    }
+
+    alone = coin(lines.join("\n")) catch _ {
+      expect coin(list) fails Refusal { .. }
+      return
+    }
+
+    for at, line in alone.lines() { expected[places[at]] = "{line}\n" }
+  }
+
+  expect coin(list) == expected.join("")
+}
