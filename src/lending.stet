@@ -5,7 +5,10 @@ part of coining
 // Returns the mark that each new book is offered, if any, by its line number.
 fn offered_marks(entries: [Entry]) -> Map<Int, Mark> {
   var offers = Map<Int, Mark>()
-  for key, books in entries.group_by(entry => filing.author_of(entry.author)) {
+  if entries.all(entry => entry.number.mark is none) { return offers }
+  if entries.all(entry => entry.number.mark is not none) { return offers }
+
+  for key, books in books_by_author(entries) {
     author = key else continue
     lowest = books.filter_map(book => lendable_mark(book, author)).min() else continue
     has_marks = Set.of(books.filter(book => book.number.mark is not none).map(subject_of))
@@ -15,6 +18,19 @@ fn offered_marks(entries: [Entry]) -> Map<Int, Mark> {
   }
 
   offers
+}
+
+// Returns all the books of each author who has a new one.
+fn books_by_author(entries: [Entry]) -> Map<Author?, List<Entry>> {
+  // Filing is slow, so each spelling is only filed once.
+  spellings = Set.of(entries.map(entry => entry.author)).keys()
+  authors = Map.of(spellings, spelling => (spelling, filing.author_of(spelling)))
+
+  new_books = entries.filter(entry => entry.number.mark is none)
+  wanted = Set.of(new_books.map(entry => authors[entry.author]))
+  entries
+    .filter(entry => wanted.has(authors[entry.author]))
+    .group_by(entry => authors[entry.author])
 }
 
 // A mark is only lent if it could have been coined for this author.
