@@ -217,18 +217,14 @@ fn marks_for_titles(
   shelf = shelf_of(entries)
 
   // A book with no name is nobody's neighbor, but its mark is taken all the same.
-  var taken = Set.of(entries.filter_map(entry => entry.number.mark))
+  taken = Set.of(entries.filter_map(entry => entry.number.mark))
 
   // Another volume or copy of a title shares its mark.
   var marks_by_name = lowest_marks(shelf)
   unmarked = each_once(new_titles.filter(title => not marks_by_name.has(title.name)))
   proof no_room_crowds_out(shelf, entries)
   spec in_use = taken
-
-  // All the borrowing comes first, so that no mark is coined that a later title could have
-  // borrowed.
-  borrowed = borrow(unmarked, offers, shelf, edit taken)
-  coined = coin_on_shelf(unmarked, borrowed, shelf, taken)
+  coined = coin_on_shelf(unmarked, offers, shelf, taken)
   for at, mark in coined {
     invariant every done in 0..at { marks_by_name.get(unmarked[done].name) == coined[done] }
 
@@ -289,7 +285,7 @@ fn each_once(take titles: List<NewTitle>) -> List<NewTitle> {
 // Returns a mark for each title, and goes through the shelf a gap at a time.
 fn coin_on_shelf(
   titles: [NewTitle],
-  borrowed: [Mark?],
+  offers: Map<Name, Mark>,
   shelf: [Shelved],
   take taken: Set<Mark>,
 ) -> List<Mark> {
@@ -303,12 +299,18 @@ fn coin_on_shelf(
     result.size == titles.size and are_coined(result, titles, shelf, in_use)
   }
 
+  // The borrowing comes first, so that no mark is coined that a later title could have borrowed.
+  borrowed = borrow(titles, offers, shelf, edit taken)
   var coined = List<Mark>()
   while coined.size < titles.size {
     // The marks so far are right and are taken, and no title that's left is in one of their gaps.
     invariant coined.size <= titles.size and are_coined(coined, titles, shelf, in_use)
     invariant every mark: Mark {
-      if in_use.has(mark) or coined.has(mark) { taken.has(mark) }
+      if in_use.has(mark) or borrowed.has(mark) or coined.has(mark) { taken.has(mark) }
+    }
+
+    invariant every done, mark in coined {
+      if borrowed[done] is some(loan) { mark == loan } else { not borrowed.has(mark) }
     }
 
     invariant every done in 0..coined.size {
@@ -318,20 +320,34 @@ fn coin_on_shelf(
     }
 
     rest = titles[coined.size..]
-    place = shelf.partition_point(book => book.name < rest[0].name)
+    place = place_of(rest[0].name, shelf)
     count = if shelf.get(place) is some(next) {
       rest.partition_point(title => title.name < next.name)
     } else {
       rest.size
     }
 
-    fresh =
-      coin_in_gap(rest[..count], borrowed[coined.size..coined.size + count], shelf, place, taken)
+    loans = borrowed[coined.size..coined.size + count]
+    fresh = coin_in_gap(rest[..count], loans, shelf, place, taken)
     taken.extend(fresh)
     coined.extend(fresh)
   }
 
   coined
+}
+
+// Returns how many of the shelved books file before this name.
+fn place_of(name: Name, shelf: [Shelved]) -> Size {
+  claim result <= shelf.size
+  claim if is_filed(shelf) {
+    every at, book in shelf { (at < result) == (book.name < name) }
+  }
+
+  shelf.partition_point(book => book.name < name)
+}
+
+fn gap_at(place: Size, shelf: [Shelved]) -> Gap {
+  Gap { low: shelf.get(place - 1)?.mark, high: shelf.get(place)?.mark }
 }
 
 fn shelved(entry: Entry) -> Shelved? {
@@ -374,13 +390,17 @@ fn coin_in_gap(
   taken: Set<Mark>,
 ) -> List<Mark> {
   proved require is_filed(shelf), place <= shelf.size, is_gap_for(titles, shelf, place)
+  proved require borrowed.size == titles.size
+  proved require marks.are_in_gap(borrowed, gap_at(place, shelf))
   claim if fails {
     any title in titles { has_no_room(title.name, shelf) }
   }
 
   claim if succeeds {
-    result.size == titles.size
-      and every at, mark in result { not taken.has(mark) and fits(titles[at].name, mark, shelf) }
+    result.size == titles.size and every at, mark in result {
+      fits(titles[at].name, mark, shelf)
+        and if borrowed[at] is some(loan) { mark == loan } else { not taken.has(mark) }
+    }
   }
 
   claim if succeeds {
@@ -389,13 +409,12 @@ fn coin_in_gap(
     }
   }
 
-  before = shelf.get(place - 1)
-  after = shelf.get(place)
-  gap = Gap { low: before?.mark, high: after?.mark }
-
+  gap = gap_at(place, shelf)
   wanted = titles.map(title => title.name.suggested_mark())
   if wanted.find_where(mark => not gap.has_room(mark.initial)) is some(at) {
     proof gap_has_neighbors(titles[at].name, shelf, place)
+    before = shelf.get(place - 1)
+    after = shelf.get(place)
     var limits = List<Text>()
     if before is some(book) { limits.push("after {book.mark} (line {book.line_number})") }
     if after is some(book) { limits.push("before {book.mark} (line {book.line_number})") }

@@ -61,13 +61,31 @@ fn borrow(
   shelf: [Shelved],
   edit taken: Set<Mark>,
 ) -> List<Mark?> {
+  spec in_use = old taken
+  proved require is_filed(shelf), are_new(titles, shelf)
+  claim result.size == titles.size and are_borrowed(result, titles, shelf, in_use)
+  claim every mark: Mark { taken.has(mark) == (in_use.has(mark) or result.has(mark)) }
+
   var borrowed = List<Mark?>(), last_in_gap = Map<Int, Mark>()
-  for title in titles {
+  for at, title in titles {
+    invariant borrowed.size == at and are_borrowed(borrowed, titles, shelf, in_use)
+    invariant every mark: Mark { taken.has(mark) == (in_use.has(mark) or borrowed.has(mark)) }
+    invariant every done, loan in borrowed {
+      if loan is some(mark) {
+        last_in_gap.get(place_of(titles[done].name, shelf)) is some(last) and mark <= last
+      }
+    }
+
+    invariant every place, last in last_in_gap {
+      any done, loan in borrowed { loan == last and place_of(titles[done].name, shelf) == place }
+    }
+
     var loan: Mark? = none
     if offers.get(title.name) is some(mark) {
-      place = shelf.partition_point(book => book.name < title.name)
-      low = last_in_gap.get(place) else shelf.get(place - 1)?.mark
-      gap = Gap { low, high: shelf.get(place)?.mark }
+      place = place_of(title.name, shelf)
+      proof fits_its_gap(title.name, shelf, place)
+      var gap = gap_at(place, shelf)
+      if last_in_gap.get(place) is some(last) { gap.low = last }
       if gap.holds(mark) and taken.add(mark) {
         last_in_gap[place] = mark
         loan = mark

@@ -48,7 +48,9 @@ pub fn coin(wanted: [Mark], gap: Gap, taken: Set<Mark>) -> List<Mark> {
     mark.initial == wanted[at].initial and is_inside(mark, gap) and not taken.has(mark)
   }
 
-  claim every at in 1..result.size { result[at - 1] < result[at] }
+  claim every right in 0..result.size {
+    every left in 0..right { result[left] < result[right] }
+  }
 
   if wanted.is_empty() { return [] }
 
@@ -60,13 +62,18 @@ pub fn coin(wanted: [Mark], gap: Gap, taken: Set<Mark>) -> List<Mark> {
   before + [mark] + after
 }
 
-// The same, but a title that has borrowed a mark keeps it, and the others go around those. The
-// borrowed marks are in order, and inside the gap.
+// The same, but a title that has borrowed a mark keeps it, and the others go around those.
 pub fn coin_around(borrowed: [Mark?], wanted: [Mark], gap: Gap, taken: Set<Mark>) -> List<Mark> {
-  require borrowed.size == wanted.size
+  proved require borrowed.size == wanted.size, are_in_gap(borrowed, gap)
+  claim result.size == wanted.size and are_around(result, borrowed, gap, taken)
 
   var coined = List<Mark>(), rest = gap
   for at, loan in borrowed {
+    invariant coined.size <= at and are_around(coined, borrowed, gap, taken)
+    invariant every skipped in coined.size..at { borrowed[skipped] is none }
+    invariant rest.high == gap.high and rest.low == (coined.last() else gap.low)
+    invariant coined.is_empty() or borrowed[coined.size - 1] == coined.last()
+
     mark = loan else continue
     coined.extend(coin(wanted[coined.size..at], Gap { ..rest, high: mark }, taken))
     coined.push(mark)
@@ -74,6 +81,26 @@ pub fn coin_around(borrowed: [Mark?], wanted: [Mark], gap: Gap, taken: Set<Mark>
   }
 
   coined + coin(wanted[coined.size..], rest, taken)
+}
+
+// True if the marks that were borrowed are in order, and inside the gap.
+pub spec fn are_in_gap(borrowed: [Mark?], gap: Gap) -> Bool {
+  every right, loan in borrowed {
+    if loan is some(mark) {
+      is_inside(mark, gap) and every left in 0..right {
+        if borrowed[left] is some(earlier) { earlier < mark }
+      }
+    }
+  }
+}
+
+// True if these are right as the marks of the first few titles.
+pub spec fn are_around(coined: [Mark], borrowed: [Mark?], gap: Gap, taken: Set<Mark>) -> Bool {
+  coined.size <= borrowed.size and every right, mark in coined {
+    is_inside(mark, gap)
+      and (if borrowed[right] is some(loan) { mark == loan } else { not taken.has(mark) })
+      and every left in 0..right { coined[left] < mark }
+  }
 }
 
 fn choose(wanted: Mark, gap: Gap, taken: Set<Mark>) -> Mark {

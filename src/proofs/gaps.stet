@@ -51,6 +51,39 @@ spec fn are_coined(
     }
 }
 
+// The same, of just the marks that these titles borrow.
+spec fn are_borrowed(
+  borrowed: [Mark?],
+  titles: [NewTitle],
+  shelf: [Shelved],
+  in_use: Set<Mark>,
+) -> Bool {
+  borrowed.size <= titles.size and every at, loan in borrowed {
+    if loan is some(mark) { can_borrow(at, mark, borrowed, titles, shelf, in_use) }
+  }
+}
+
+// True if the title at `at` could have this mark, given what those before it have borrowed.
+spec fn can_borrow(
+  at: Int,
+  mark: Mark,
+  borrowed: [Mark?],
+  titles: [NewTitle],
+  shelf: [Shelved],
+  in_use: Set<Mark>,
+) -> Bool {
+  0 <= at < titles.size
+    and at <= borrowed.size
+    and not in_use.has(mark)
+    and fits(titles[at].name, mark, shelf)
+    and every left in 0..at {
+      if borrowed[left] is some(earlier) {
+        earlier != mark
+          and if are_neighbors(titles[left].name, titles[at].name, shelf) { earlier < mark }
+      }
+    }
+}
+
 spec fn is_gap_for(titles: [NewTitle], shelf: [Shelved], place: Int) -> Bool {
   every title in titles {
     every at, book in shelf {
@@ -73,4 +106,17 @@ proof fn gap_has_neighbors(name: Name, shelf: [Shelved], place: Int) {
 
   claim if place > 0 { are_neighbors(shelf[place - 1].name, name, shelf) }
   claim if place < shelf.size { are_neighbors(name, shelf[place].name, shelf) }
+}
+
+proof fn fits_its_gap(name: Name, shelf: [Shelved], place: Size) {
+  require is_filed(shelf), place <= shelf.size
+  require every at, book in shelf {
+    if at < place { book.name < name } else { name < book.name }
+  }
+
+  claim every mark: Mark {
+    fits(name, mark, shelf) == marks.is_inside(mark, gap_at(place, shelf))
+  }
+
+  gap_has_neighbors(name, shelf, place)
 }
