@@ -100,6 +100,13 @@ fn new_marks(take listed: List<Entry>) -> Map<Int, Mark> {
     every book in entries { is_well_marked(book, same_subject(book, entries), result) }
   }
 
+  // Each book has its author's mark from elsewhere, unless that would break the rule above.
+  claim if succeeds {
+    every book in entries {
+      takes_its_offer(book, same_subject(book, entries), offered_marks(entries), result)
+    }
+  }
+
   claim if succeeds {
     every line_number: Int {
       result.has(line_number) == has_new_book(entries, line_number)
@@ -117,6 +124,7 @@ fn new_marks(take listed: List<Entry>) -> Map<Int, Mark> {
     invariant every book in entries {
       if not _rest.has(subject_of(book)) {
         is_well_marked(book, same_subject(book, entries), marks_by_line)
+          and takes_its_offer(book, same_subject(book, entries), offers, marks_by_line)
       }
     }
 
@@ -124,16 +132,19 @@ fn new_marks(take listed: List<Entry>) -> Map<Int, Mark> {
       if subject_of(book) == subject { same_subject(book, entries) == books }
     }
 
+    proof offers_are_consistent(entries, books, offers)
     if books.all(entry => entry.number.mark is not none) { continue }
     spec earlier = marks_by_line
     coin_in_subject(books, offers, edit marks_by_line)
     prove every book in entries {
       if subject_of(book) != subject
-          and is_well_marked(book, same_subject(book, entries), earlier) {
+          and is_well_marked(book, same_subject(book, entries), earlier)
+          and takes_its_offer(book, same_subject(book, entries), offers, earlier) {
         is_well_marked(book, same_subject(book, entries), marks_by_line)
+          and takes_its_offer(book, same_subject(book, entries), offers, marks_by_line)
       }
     } by {
-      other_subjects_stand(book, entries, books, earlier, marks_by_line)
+      other_subjects_stand(book, entries, books, offers, earlier, marks_by_line)
     }
   }
 
@@ -151,12 +162,17 @@ spec fn has_new_book(entries: [Entry], line_number: Int) -> Bool {
 // Adds a mark for the line of each entry that has none.
 fn coin_in_subject(entries: [Entry], offers: Map<Int, Mark>, edit marks_by_line: Map<Int, Mark>) {
   proved require entries.all_distinct(entry => entry.line_number)
+  proved require are_consistent(offers, entries)
   claim if fails {
     any book in entries { cannot_be_marked(book, entries) }
   }
 
   claim if succeeds {
     every book in entries { is_well_marked(book, entries, marks_by_line) }
+  }
+
+  claim if succeeds {
+    every book in entries { takes_its_offer(book, entries, offers, marks_by_line) }
   }
 
   claim if succeeds {
@@ -170,7 +186,8 @@ fn coin_in_subject(entries: [Entry], offers: Map<Int, Mark>, edit marks_by_line:
   }
 
   new_titles = new_titles_in(entries)
-  marks_by_name = marks_for_titles(new_titles, entries, offers_by_name(new_titles, offers))
+  offered = offers_by_name(new_titles, offers)
+  marks_by_name = marks_for_titles(new_titles, entries, offered)
   for at, title in new_titles {
     invariant every done in 0..at {
       marks_by_line.get(new_titles[done].line_number) == marks_by_name.get(new_titles[done].name)
@@ -186,6 +203,10 @@ fn coin_in_subject(entries: [Entry], offers: Map<Int, Mark>, edit marks_by_line:
 
   prove every book in entries { is_well_marked(book, entries, marks_by_line) } by {
     marked_by_name(book, entries, new_titles, marks_by_name, marks_by_line)
+  }
+
+  prove every book in entries { takes_its_offer(book, entries, offers, marks_by_line) } by {
+    offer_taken_by_name(book, entries, new_titles, offers, offered, marks_by_name, marks_by_line)
   }
 }
 
@@ -210,6 +231,7 @@ fn marks_for_titles(
   offers: Map<Name, Mark>,
 ) -> Map<Name, Mark> {
   claim if succeeds { are_marks_for(result, new_titles, entries) }
+  claim if succeeds { are_offers_taken(result, new_titles, entries, offers) }
   claim if fails {
     any title in new_titles { is_crowded_out(title.name, entries) }
   }
@@ -233,6 +255,9 @@ fn marks_for_titles(
 
   proof shelf_stands_for_entries(
     marks_by_name, new_titles, entries, shelf, unmarked, coined, in_use,
+  )
+  proof shelf_stands_for_offers(
+    marks_by_name, new_titles, entries, offers, shelf, unmarked, coined, in_use,
   )
   marks_by_name
 }
@@ -298,6 +323,8 @@ fn coin_on_shelf(
   claim if succeeds {
     result.size == titles.size and are_coined(result, titles, shelf, in_use)
   }
+
+  claim if succeeds { takes_offers(result, titles, offers, shelf, in_use) }
 
   // The borrowing comes first, so that no mark is coined that a later title could have borrowed.
   borrowed = borrow(titles, offers, shelf, edit taken)

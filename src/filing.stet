@@ -27,8 +27,17 @@ pub fn author_of(typed_author: Str) -> Author? {
   Author { surname: key(surname), forenames: key(forenames else "") }
 }
 
+// True if the book files under this author.
+pub spec fn Name.is_under(self, author: Author) -> Bool {
+  @heading == author.surname and @forenames == author.forenames
+}
+
 // Returns none unless the book files under a letter from A to Z, as marks do.
 pub fn name_of(typed_author: Str, typed_title: Str) -> Name? {
+  claim if result is some(name) and author_of(typed_author) is some(author) {
+    name.is_under(author)
+  }
+
   title = typing.normalize(typed_title)
   title_key = key(without_article(title))
   (heading, forenames) = match author_of(typed_author) {

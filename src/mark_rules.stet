@@ -66,6 +66,60 @@ pub spec fn suits_new_book(
   mark != other_mark and if is_next(name, other, subject) { mark < other_mark }
 }
 
+// A book is offered the lowest mark that its author has to lend, unless the author has a marked
+// book in its collection and subject. `own` has the author's books, and `offer` is none for no
+// offer.
+pub spec fn is_right_offer(offer: Mark?, book: Entry, own: [Entry]) -> Bool {
+  author = author_of(book) else return offer is none
+  if has_mark_in_subject(book, own) { offer is none } else { is_lowest_to_lend(offer, author, own) }
+}
+
+pub spec fn has_mark_in_subject(book: Entry, own: [Entry]) -> Bool {
+  any other in own {
+    other.number.mark is not none
+      and other.number.collection == book.number.collection
+      and other.number.subject == book.number.subject
+  }
+}
+
+pub spec fn is_lowest_to_lend(lowest: Mark?, author: Author, own: [Entry]) -> Bool {
+  (lowest is none or any book in own { book.number.mark == lowest and can_lend(book, author) })
+    and every book in own {
+      if book.number.mark is some(mark) and can_lend(book, author) {
+        lowest is some(least) and least <= mark
+      }
+    }
+}
+
+// True if the book's mark is the letter that its author files under, and at least one digit.
+pub spec fn can_lend(book: Entry, author: Author) -> Bool {
+  book.number.mark is some(mark)
+    and author.surname != ""
+    and Int(author.surname[0]) - Int('a') == Int(mark.initial) - Int('A')
+    and mark.digits != ""
+}
+
+// A book gets the mark that it's offered, unless that wouldn't suit the old books, or a title that
+// files before it and has borrowed. `offers` and `marks` are by line number.
+pub spec fn takes_its_offer(
+  book: Entry,
+  subject: [Entry],
+  offers: Map<Int, Mark>,
+  marks: Map<Int, Mark>,
+) -> Bool {
+  offer = offers.get(book.line_number) else return true
+  name = name_of(book) else return false
+  marks.get(book.line_number) == offer
+    or not suits_old_books(name, offer, subject)
+    or any other in subject {
+      name_of(other) is some(other_name)
+        and other_name < name
+        and offers.get(other.line_number) is some(borrowed)
+        and marks.get(other.line_number) == borrowed
+        and not suits_new_book(other_name, borrowed, name, offer, subject)
+    }
+}
+
 // True if `first` files before `second`, with no old book between them.
 pub spec fn is_next(first: Name, second: Name, subject: [Entry]) -> Bool {
   first < second and every book in subject {
@@ -84,7 +138,16 @@ pub spec fn same_subject(book: Entry, entries: [Entry]) -> [Entry] {
   )
 }
 
+pub spec fn same_author(book: Entry, entries: [Entry]) -> [Entry] {
+  entries.filter(other => author_of(other) == author_of(book))
+}
+
 pub spec fn name_of(book: Entry) -> Name? {
   opaque
   filing.name_of(book.author, book.title)
+}
+
+pub spec fn author_of(book: Entry) -> Author? {
+  opaque
+  filing.author_of(book.author)
 }

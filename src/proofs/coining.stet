@@ -62,6 +62,130 @@ spec fn are_marks_for(marks: Map<Name, Mark>, titles: [NewTitle], entries: [Entr
   }
 }
 
+spec fn are_offers_by_name(
+  by_name: Map<Name, Mark>,
+  titles: [NewTitle],
+  by_line: Map<Int, Mark>,
+) -> Bool {
+  (every title in titles {
+    if by_line.has(title.line_number) { by_name.has(title.name) }
+  })
+    and every name, mark in by_name {
+      any title in titles {
+        title.name == name and by_line.get(title.line_number) == mark
+      }
+    }
+}
+
+spec fn are_offers_taken(
+  marks: Map<Name, Mark>,
+  titles: [NewTitle],
+  entries: [Entry],
+  offers: Map<Name, Mark>,
+) -> Bool {
+  every title in titles {
+    if offers.get(title.name) is some(offer) and marks.get(title.name) != offer {
+      not suits_old_books(title.name, offer, entries) or any other in titles {
+        other.name < title.name
+          and offers.get(other.name) is some(borrowed)
+          and marks.get(other.name) == borrowed
+          and not suits_new_book(other.name, borrowed, title.name, offer, entries)
+      }
+    }
+  }
+}
+
+// Only new books have offers, and two books of one title never have different ones.
+spec fn are_consistent(offers: Map<Int, Mark>, subject: [Entry]) -> Bool {
+  every book in subject {
+    (if offers.has(book.line_number) { book.number.mark is none })
+      and every other in subject { offers_agree(book, other, offers) }
+  }
+}
+
+spec fn offers_agree(book: Entry, other: Entry, offers: Map<Int, Mark>) -> Bool {
+  name = name_of(book) else return true
+  offer = offers.get(book.line_number) else return true
+  other_offer = offers.get(other.line_number) else return true
+  name_of(other) != name or offer == other_offer
+}
+
+proof fn offers_are_consistent(entries: [Entry], books: [Entry], offers: Map<Int, Mark>) {
+  require every book in entries {
+    is_right_offer(offers.get(book.line_number), book, same_author(book, entries))
+  }
+
+  require every book in books { entries.has(book) }
+  claim are_consistent(offers, books)
+
+  prove every book in books {
+    if offers.has(book.line_number) { book.number.mark is none and author_of(book) is not none }
+  }
+
+  prove every book in books {
+    every other in books { offers_agree(book, other, offers) }
+  } by {
+    same_offer(book, other, entries, offers)
+  }
+}
+
+proof fn same_offer(book: Entry, other: Entry, entries: [Entry], offers: Map<Int, Mark>) {
+  require is_right_offer(offers.get(book.line_number), book, same_author(book, entries))
+  require is_right_offer(offers.get(other.line_number), other, same_author(other, entries))
+  claim offers_agree(book, other, offers)
+
+  if name_of(book) is not none
+      and name_of(book) == name_of(other)
+      and offers.has(book.line_number)
+      and offers.has(other.line_number) {
+    prove author_of(book) == author_of(other)
+    prove same_author(book, entries) == same_author(other, entries)
+  }
+}
+
+proof fn shelf_stands_for_offers(
+  marks: Map<Name, Mark>,
+  titles: [NewTitle],
+  entries: [Entry],
+  offers: Map<Name, Mark>,
+  shelf: [Shelved],
+  unmarked: [NewTitle],
+  coined: [Mark],
+  taken: Set<Mark>,
+) {
+  require is_shelf_for(shelf, entries), are_lowest(marks, shelf), are_new(unmarked, shelf)
+  require takes_offers(coined, unmarked, offers, shelf, taken)
+  require every at, title in unmarked { marks.get(title.name) == coined[at] and titles.has(title) }
+  require every title in titles {
+    (any book in shelf { book.name == title.name })
+      or any kept in unmarked { kept.name == title.name }
+  }
+
+  require every mark in taken {
+    any entry in entries { entry.number.mark == mark }
+  }
+
+  claim are_offers_taken(marks, titles, entries, offers)
+
+  same_neighbors(shelf, entries)
+}
+
+proof fn offer_taken_by_name(
+  book: Entry,
+  entries: [Entry],
+  titles: [NewTitle],
+  offers: Map<Int, Mark>,
+  offered: Map<Name, Mark>,
+  by_name: Map<Name, Mark>,
+  by_line: Map<Int, Mark>,
+) {
+  require entries.has(book), are_titles_for(titles, entries), are_consistent(offers, entries)
+  require are_offers_by_name(offered, titles, offers),
+    are_offers_taken(by_name, titles, entries, offered)
+  require every title in titles { by_line.get(title.line_number) == by_name.get(title.name) }
+  claim takes_its_offer(book, entries, offers, by_line)
+}
+
 proof fn same_neighbors(shelf: [Shelved], entries: [Entry]) {
   require is_shelf_for(shelf, entries)
   claim every first: Name {
@@ -128,6 +252,7 @@ proof fn other_subjects_stand(
   book: Entry,
   entries: [Entry],
   books: [Entry],
+  offers: Map<Int, Mark>,
   earlier: Map<Int, Mark>,
   later: Map<Int, Mark>,
 ) {
@@ -138,7 +263,9 @@ proof fn other_subjects_stand(
   }
 
   require is_well_marked(book, same_subject(book, entries), earlier)
+  require takes_its_offer(book, same_subject(book, entries), offers, earlier)
   claim is_well_marked(book, same_subject(book, entries), later)
+  claim takes_its_offer(book, same_subject(book, entries), offers, later)
 
   prove every other in entries {
     if subject_of(other) == subject_of(book) {

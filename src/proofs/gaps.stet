@@ -84,6 +84,41 @@ spec fn can_borrow(
     }
 }
 
+// True if these titles borrowed only what they were offered, and did so whenever they could.
+spec fn follows_offers(
+  borrowed: [Mark?],
+  titles: [NewTitle],
+  offers: Map<Name, Mark>,
+  shelf: [Shelved],
+  in_use: Set<Mark>,
+) -> Bool {
+  borrowed.size <= titles.size and every at, loan in borrowed {
+    loan == offers.get(titles[at].name)
+      or (loan is none
+        and offers.get(titles[at].name) is some(offer)
+        and not can_borrow(at, offer, borrowed, titles, shelf, in_use))
+  }
+}
+
+// Each title has the mark that it was offered, or else a reason why it couldn't.
+spec fn takes_offers(
+  coined: [Mark],
+  titles: [NewTitle],
+  offers: Map<Name, Mark>,
+  shelf: [Shelved],
+  in_use: Set<Mark>,
+) -> Bool {
+  coined.size == titles.size and every at, title in titles {
+    if offers.get(title.name) is some(offer) and coined[at] != offer {
+      in_use.has(offer) or not fits(title.name, offer, shelf) or any left in 0..at {
+        offers.get(titles[left].name) == coined[left]
+          and (coined[left] == offer
+            or (are_neighbors(titles[left].name, title.name, shelf) and offer < coined[left]))
+      }
+    }
+  }
+}
+
 spec fn is_gap_for(titles: [NewTitle], shelf: [Shelved], place: Int) -> Bool {
   every title in titles {
     every at, book in shelf {
