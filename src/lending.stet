@@ -57,11 +57,6 @@ fn add_offers(author: Author, books: [Entry], edit offers: Map<Int, Mark>) {
         == if done < at and not has_marks.has(subject_of(other)) { lowest } else { none }
     }
 
-    invariant every line_number: Int {
-      (any other in books { other.line_number == line_number })
-        or offers.get(line_number) == (old offers).get(line_number)
-    }
-
     if not has_marks.has(subject_of(book)) { offers[book.line_number] = lowest }
   }
 }

@@ -69,6 +69,7 @@ pub fn coin_around(borrowed: [Mark?], wanted: [Mark], gap: Gap, taken: Set<Mark>
 
   var coined = List<Mark>(), rest = gap
   for at, loan in borrowed {
+    // The titles up to the last borrower have their marks, and the others get the rest of the gap.
     invariant coined.size <= at and are_around(coined, borrowed, gap, taken)
     invariant every skipped in coined.size..at { borrowed[skipped] is none }
     invariant rest.high == gap.high and rest.low == (coined.last() else gap.low)

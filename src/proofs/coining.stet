@@ -119,10 +119,6 @@ proof fn offers_are_consistent(entries: [Entry], books: [Entry], offers: Map<Int
   claim are_consistent(offers, books)
 
   prove every book in books {
-    if offers.has(book.line_number) { book.number.mark is none and author_of(book) is not none }
-  }
-
-  prove every book in books {
     every other in books { offers_agree(book, other, offers) }
   } by {
     same_offer(book, other, entries, offers)
@@ -139,7 +135,6 @@ proof fn same_offer(book: Entry, other: Entry, entries: [Entry], offers: Map<Int
       and offers.has(book.line_number)
       and offers.has(other.line_number) {
     prove author_of(book) == author_of(other)
-    prove same_author(book, entries) == same_author(other, entries)
   }
 }
 

@@ -152,6 +152,4 @@ proof fn fits_its_gap(name: Name, shelf: [Shelved], place: Size) {
   claim every mark: Mark {
     fits(name, mark, shelf) == marks.is_inside(mark, gap_at(place, shelf))
   }
-
-  gap_has_neighbors(name, shelf, place)
 }
