@@ -39,6 +39,13 @@ Mwangi's M43. The other commands need every book to have its mark.
     $ grep Muli tmp/marked.txt
     J 599.63 M425 | Muli, Ann | A Calf Called Dust
 
+If a new book's author has no marked book in its collection and subject, it borrows the author's
+lowest mark from elsewhere in the list. But if that mark is another title's there, or would put the
+book out of alphabetical order, one is coined as usual. NOTES.md has the details.
+
+    $ echo 'J 398.2 ? | Mbiti, Joy | Hare and Hyena' | cat example.txt - | tmp/bookbox coin | grep Hare
+    J 398.2 M42 | Mbiti, Joy | Hare and Hyena
+
 **moves** lists the fewest books to move in each box. Make the moves in the order given.
 
     $ tmp/bookbox moves tmp/marked.txt
@@ -126,8 +133,13 @@ These are proved, for every input. The numbers are those of the rules in NOTES.m
   copies share their title's mark, the lowest if it has several. A list that can be read is only
   refused if a new book has no title, no letter to file under, or no room for a mark of that letter.
   The proofs take each book's filing name as given, so alphabetical order itself, and which
-  spellings are one title, are only tested. So is which of the marks that fit is chosen, including
-  its letter.
+  spellings are one title, are only tested. Unless a mark is borrowed, so is which of those that
+  fit is chosen, including its letter.
+- **Borrowed marks (4).** All of that holds of borrowed marks too. A new book whose author has no
+  marked book in its collection and subject gets the lowest of the author's marks that has the
+  author's letter and a digit. The only exception is a mark that would break the rules above, given
+  the marked books and the titles before it that have borrowed. Which spellings are one author is
+  only tested, and so is that the other books are coined as usual, borrowing nothing (11).
 - **No renumbering (5).** `coin` prints every line, in its place. A line changes exactly when it's a
   book that has no mark, and then only by getting its new mark in place of the first `?`.
 - **Ranges (6).** Given no `--labels` and a list that can be read, `ranges` succeeds exactly when
@@ -168,6 +180,7 @@ functions' `require` lines are checked at run time, wherever the compiler hasn't
 The tests generate whole lists. They compare what `sort` prints with a plain version, follow the
 printed moves and compare their number with a search, check every new mark and each refusal for lack
 of room, and read printed range labels back and cut them shorter. Others type each name in two
-ways, and expect it to file the same. With `--labels`, all three commands are compared with a model
-that tries every packing. One script takes 150,000 books through every command, and another repacks
-10,000 in 250 labeled boxes.
+ways, and expect it to file the same. Borrowing is compared with a model that writes the borrowed
+marks in, and then coins each subject alone. With `--labels`, all three commands are compared with a
+model that tries every packing. One script takes 150,000 books through every command and offers their
+marks to as many more, and another repacks 10,000 in 250 labeled boxes.
