@@ -115,67 +115,68 @@ boxes take a tenth of a second, and 100,000 in 2,500 take 6 seconds and 2 GB.
 
 ## What's proved, and what's tested
 
-These are proved, for every input. The numbers are those of the rules in NOTES.md.
+These are proved for every input, within the limits listed after them. The numbers are those of the
+rules in NOTES.md.
 
 - **Order (1).** Call numbers compare part by part, with subject and mark digits as decimal fractions
   of any length and volumes as whole numbers.
-- **Sorting (2).** Without `--labels`, `sort` prints just the book lines that it read, each as many
-  times, from the text that comes in to the text that goes out. Each box's books are in order, and
-  copies keep the order that they had. With `--per-box`, all the books are in order, no box is empty
-  or too full, copies share a box, and a list that can be read is refused exactly when a call number
-  has more copies than a box holds. Where the headings fall, as they're read and printed, is only
-  tested, and so is that new boxes are as full as they can be.
+- **Sorting (2).** Without `--labels`, `sort` loses, repeats and changes no book's line. Each box's
+  books are in order, and copies keep the order that they had. With `--per-box`, all the books are in
+  order, no box is empty or too full, and copies share a box. The list is then refused exactly when a
+  call number has more copies than a box holds. That new boxes are as full as they can be is only
+  tested.
 - **Moves (3).** Making the planned moves, one after another, puts the box in order, and no shorter
-  list of moves does. Turning the plan into printed instructions is only tested.
-- **New marks (4).** A new title's mark is strictly between the marks of its alphabetical neighbors,
-  old or new, in its collection and subject. Only books that file under a letter from A to Z count
-  as neighbors, but no other title there has that mark, even one with no name. New volumes and
-  copies share their title's mark, the lowest if it has several. A list that can be read is only
-  refused if a new book has no title, no letter to file under, or no room for a mark of that letter.
-  The proofs take each book's filing name as given, so alphabetical order itself, and which
-  spellings are one title, are only tested. Unless a mark is borrowed, so is which of those that
-  fit is chosen, including its letter.
-- **Borrowed marks (4).** All of that holds of borrowed marks too. A new book whose author has no
-  marked book in its collection and subject gets the lowest of the author's marks that has the
-  author's letter and a digit. The only exception is a mark that would break the rules above, given
-  the marked books and the titles before it that have borrowed. Which spellings are one author is
-  only tested, and so is that the other books are coined as usual, borrowing nothing (11).
+  list of moves does.
+- **New marks (4).** A new title's mark, borrowed or not, is strictly between the marks of its
+  alphabetical neighbors, old or new, in its collection and subject. No other title there has that
+  mark. Only books that file under a letter from A to Z count as neighbors. New volumes and copies
+  share their title's mark, the lowest if it has several. A list is only refused if a new book has no
+  title, no letter to file under, or no room for a mark of that letter. Which mark is coined, of
+  those that fit, is only tested, and that includes its letter.
+- **Borrowed marks (4, 11).** A new book whose author has no marked book in its collection and
+  subject gets the author's lowest mark in the list. Only marks with the author's letter and a digit
+  other than 0 count. The one exception is where that mark would break the rules for new marks, given
+  the marked books and the titles that file earlier and have borrowed. That the other books borrow
+  nothing, and are coined as usual, is only tested.
 - **No renumbering (5).** `coin` prints every line, in its place. A line changes exactly when it's a
   book that has no mark, and then only by getting its new mark in place of the first `?`.
-- **Ranges (6).** Given no `--labels` and a list that can be read, `ranges` succeeds exactly when
-  each box's books all come before those of the next box that has any. Then every possible call
-  number fits exactly one label, each book fits its own box's, and each label is printed beside its
-  own box.
-- **Shortest labels (7).** Without `--labels`, each label but the first starts at a beginning of its
-  box's first call number, and the label before it ends there. Cut any shorter, with the collection,
-  the subject's three digits and the volume kept whole, that beginning would let in a book of the
-  box before. Its text is a beginning of the call number's text. The "from" and "before" around it
-  are only tested.
-- **Repacking (8).** Each call number fits exactly one of the labels that were read, and exactly one
-  of those after the repacking, which name the same boxes in the same order. `sort` prints just the
-  book lines that were read, each as many times and all in order, with copies as they were listed.
-  Each book is in the box whose label it fits. Reading and printing a label's words are only tested,
-  and so are the headings, and that the three commands are given the same labels.
-- **Fewest new labels (9).** No box is overfull, and none whose label changes is empty. No other
-  labels that keep those rules change fewer, and a list that can be read is only refused if there
-  are none. If every box has room, no label changes. The number in "needs 5 boxes" is only tested.
-- **Ties and borders (7).** These are proved of two steps of a repacking. The search breaks ties by
-  the fewest books taken out, and then by the fullest first boxes. The step after it keeps a border
-  that still has the right books before it, and makes any other as short as it can be. That the
-  commands print what those steps chose is only tested, and so is which box a book is listed in.
-- **A repacking's moves (10).** A box's plan moves every arriving book, and puts no book after one
-  that has yet to arrive. It leaves the box in order with copies as they were listed, and no shorter
-  plan does. The proof imagines each arriving book lying in the box, at its place in the list, until
-  it's moved. Which books are taken out and arrive, and so that following the printed moves gives
-  what `sort` prints, is only tested.
+- **Ranges (6).** Without `--labels`, `ranges` succeeds exactly when each box's books all come before
+  those of the next box that has any. Each book then fits its own box's label, which is printed
+  beside that box's name. If there are any books, every possible call number fits exactly one label.
+- **Shortest labels (7).** Without `--labels`, the border between two boxes is a beginning of the
+  second one's first call number. Cut any shorter, it would let in a book of the box before. The
+  collection, the subject's three digits and the volume are never cut short.
+- **Repacking (8).** With `--labels`, each call number fits exactly one label, both before and after
+  the repacking. The boxes keep their names and order, and each book goes to the one whose label it
+  fits. `sort` loses, repeats and changes no book's line, and prints them all in order, with copies
+  as they were listed. That the three commands describe the same repacking is only tested.
+- **Fewest new labels (9).** With `--labels` and `--per-box`, no box is overfull, and none whose
+  label changes is empty. No other packing that keeps those rules changes fewer labels, and a list is
+  only refused if there's no such packing. If every box has room, no label changes. The number in
+  "needs 5 boxes" is only tested.
+- **Ties and borders (7).** Of the packings that change the fewest labels, the search picks the one
+  that takes the fewest books out, and then has the fullest first boxes. A border that still divides
+  the books rightly is kept, and any other is as short as it can be. That the search is told rightly
+  which box each book is listed in, and that the commands use these choices, is only tested.
+- **A repacking's moves (10).** Given the books that stay in a box and those that arrive, its plan
+  moves every arriving book, and puts no book after one that has yet to arrive. It leaves the box in
+  order, with copies as they were listed, and no shorter plan does. (The proof treats an arriving
+  book as lying in the box until it's moved.) Finding which books leave and arrive is only tested,
+  and so is that following the printed moves gives what `sort` prints.
 
-Every proof starts from what a call number's text is read as. That reading is only tested, and so
-are which lists can't be read, the spine labels, the messages, the command line and the exit codes.
-To the proofs, a book is any line that isn't blank and doesn't begin with `[`. That a book can't
-pass for a heading, or hide behind a stray line break, is only tested.
+The proofs leave out these jobs, which are only tested:
 
-The proofs cover runs that finish, and don't rule out a panic. Indexes, arithmetic and the
-functions' `require` lines are checked at run time, wherever the compiler hasn't proved them.
+- **Reading.** What a call number or a label is read as, and which lists and labels can't be read.
+  What's said above about refusals is about those that can.
+- **Headings.** Which box a book is listed under, as it's read and as it's printed. To the proofs, a
+  book is any line that isn't blank and doesn't begin with `[`. A line that's wholly in brackets is a
+  heading, even if it looks like a book. That no book hides behind a stray line break is only tested.
+- **Filing.** Alphabetical order itself, and which spellings are one title or one author. REVIEWS.md
+  has spellings of one title that are taken for two.
+- **Printing.** The text of range labels, including their borders, and of moves, spines and messages.
+- **The command line.** That each command and option runs the right code, and the exit codes.
+
+The proofs cover runs that finish, and don't rule out a crash.
 
 The tests generate whole lists. They compare what `sort` prints with a plain version, follow the
 printed moves and compare their number with a search, check every new mark and each refusal for lack
