@@ -50,3 +50,73 @@ Each of these follows NOTES.md, but could hurt a user. All but the last give no 
 - `coin` on 100,000 to 300,000 books that crowd one subject, author or title, a 2 MB title and a mark
   of 200,000 digits; `moves` on 100,000 boxes; and one gift to 50,000 books in 1,250 full boxes. None
   took over 1.5 seconds. The last took 650 MB, in line with README.md.
+
+## 2027-01-07, second review, of ea95700
+
+The code is as it was for the review above, so what that lists still stands. This one found two more
+small bugs, both in how `coin` reads rare characters. None was found in the other commands.
+
+### Bug 1: some accents count in filing, and put a book in the wrong place
+
+Library of Congress records spell Russian names with a tie over two letters, as in T︠S︡vetaeva and
+Zami︠a︡tin. The tie is two combining accents, U+FE20 and U+FE21, and comes along when a name is pasted.
+
+    printf '891 T8 | Turgenev, Ivan | Mumu\n891 ? | T\ufe20S\ufe21vetaeva, Marina | Poems\n' | tmp/main coin
+
+- **Right answer:** a mark below T8, since Tsvetaeva comes before Turgenev (rule 4), and NOTES.md says
+  that filing ignores accents. Plain `Tsvetaeva` gets T78, and so does the same tie typed as U+0361.
+- **What `coin` did:** it gave T99 and exited 0, so the book is shelved after Turgenev.
+- She also counts as another author. Beside `891 T82 v.1 | Tsvetaeva, Marina | Poems`, volume 2 gets
+  T99, and so does a book in 398 that should borrow T82.
+- Tone marks such as U+1DC4 do the same: volume 2 by `O᷄kara` gets O99 beside `Okara`'s O4. So does any
+  accent in U+1AB0 to U+1ACE, U+1DC0 to U+1DFF or U+FE20 to U+FE2F.
+
+### Bug 2: case counts for some letters
+
+    398 K4 v.1 | Kuku | Kaɽa
+    398 ? v.2 | Kuku | KAⱤA
+
+- **Right answer:** `398 K4 v.2`. Ɽ (U+2C64) is the capital of ɽ (U+027D), and NOTES.md says that case
+  counts neither in filing nor in telling titles apart.
+- **What `coin` did:** it printed `398 K85 v.2` and exited 0.
+- Authors are split too. `KAⱤA, ANN` gets K39 in a new subject, and doesn't borrow `Kaɽa, Ann`'s K4.
+- 625 capitals don't match their small letters. Few are in everyday use, but Ɽ, Ɑ and Ɪ are in African
+  alphabets, and Coptic and Cherokee are affected. Ɓ, Ɗ, Ɛ, Ŋ and Ɔ are fine.
+
+### For the owner to decide
+
+None of these is plainly against NOTES.md, but each could hurt a user. All but the last give no warning.
+
+1. **Joining lists can hide a book or a heading.** README.md joins lists with `cat`. If the first has
+   no line break at its end, `916 O34 | Odhiambo, Tom | Maps100 A2 | Adan, Ali | Africa` is read as one
+   book, and Adan's gets no move or spine label. With `Maps[Gifts]`, the gifts count as already in the
+   last box.
+2. **A box that LABELS has lost is emptied.** If the file is cut short after `Box 2: from 600`, it's
+   still valid. `[Box 3]` is then a pile, and all its books go to Box 2. Likewise `[box 1]` is a pile
+   beside the label `Box 1`, so `moves` moves every book in it.
+3. **A dash for "no author" stops a book being a neighbor.** Beside `599 C2 | - | Camels`, Cable gets
+   C33, on the wrong side. With the author left blank, Cable gets C15.
+4. **Numbers in titles file digit by digit.** With one author's Reader 1, 2 and 9 at M4, M5 and M6,
+   Reader 10 gets M45.
+5. **A volume is parted from one that's listed with no title.** Beside `599 M42 v.1 | Mbiti, Joy`, a new
+   `599 ? v.2 | Mbiti, Joy | Camels` gets M46.
+6. **Two Turkish titles can get one call number.** One author's `Sınır` (border) and `Sinir` (nerve)
+   count as copies. NOTES.md doesn't say that ı and i are one letter in a title.
+7. **A new volume can be refused though its mark is known.** Beside `599 O5 v.1 | | 101 Camels`, a new
+   `599 ? v.2 | | 101 Camels` gets the whole list refused, since it files under no letter.
+
+### What was tried
+
+- Unicode 14 up to U+1FFFF, through `coin`: each letter against its other case, each character against
+  its decomposed form, and the accents, signs and invisible characters inside an author's name.
+- 1,000 libraries over six repackings each, with books lost and given, and each run's `sort` and
+  `ranges` fed to the next. They had collections named `FROM`, `before` and `v`, borders at `000 A` and
+  `v.0`, and box names that look like labels. Order, fit, the new labels in `moves` and the text of
+  `spines` all agreed with a separate check.
+- 32,000 randomly damaged lists and labels. Each gave an answer or a one-line refusal, and none crashed.
+- The command line: repeated and misspelled options, odd file names, a folder, closed input and output,
+  and a full disk. The exit codes were as README.md says.
+- `coin` on 100,000 new titles among as many marks that have no names, or that are all borrowed;
+  300,000 reversed books through `moves`, `spines` and `--per-box 1`; and a first packing of 10,000
+  books into 300 spares. Each took under a second. A contrived subject of 12,000 books whose marks
+  alternate between M1 and M2 took 2.7 seconds, and got marks of 1,000 digits.
