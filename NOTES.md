@@ -1,11 +1,7 @@
 # Notes
 
 ## Open questions about the spec
-- **What if an author's mark can't be used in the new subject?** It may be on the wrong side of a
-  neighbor there, or be another title's. The ticket says to lend it, but that would break rule 4, so
-  we keep the rule and coin the book a mark as usual. We don't try the author's higher marks.
-- **Who borrows when two new titles can't both?** They may be by one author, or their authors' marks
-  may be equal or out of order. We assume that the title that files first does.
+None.
 
 ## Rules that must always hold
 1. Digits in subject numbers and author marks sort as decimal fractions, and volumes as whole
@@ -106,8 +102,10 @@ Borrowed marks:
 - Two authors are the same if they file the same. A book with no author neither borrows nor lends.
 - Only marks that the list had before the run are lent, and only those that are the letter that the
   author files under and at least one digit, not counting idle zeros. Of those, the lowest is lent.
+- If that mark is on the wrong side of a neighbor in the new subject, or is another title's there, the
+  book is coined a mark as usual. The author's higher marks aren't tried.
 - Titles borrow in alphabetical order, each only if rule 4 then holds with the marked books and the
-  titles that have borrowed so far. The rest are coined around them, so borrowing never gets a list
-  refused.
+  titles that have borrowed so far. So of two that can't both borrow, the one that files first does.
+  The rest are coined around them, so borrowing never gets a list refused.
 - Volumes and copies share their title's mark, borrowed or not. `| | Milk` files just as
   `| Milk | Milk` does, so it counts as a copy of that book.
