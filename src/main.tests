@@ -59,6 +59,37 @@ test "a book's line that begins and ends with brackets isn't taken for a heading
   })
 }
 
+test "every command refuses a book's line that's wholly in brackets" with scenarios {
+  command = each(
+    "sort",
+    "sort --per-box 5",
+    "moves",
+    "moves --labels labels.txt",
+    "coin",
+    "spines",
+    "ranges",
+  )
+  marked = "[Box 1]\n599 A2 | Abdi, Hawa | Goats\n[599.63 M42 | Mwangi | Camels]\n600 B2\n"
+  new = "599 A2 | Abdi, Hawa | Goats\n[J 599.63 ? v.2 | Mwangi | Camels [large print]]\n"
+  reason = "this looks like a book, and a box's name can't begin with a call number and a |"
+  with_tool(() => {
+    write_file("labels.txt", "Box 1: all call numbers\n")
+    expect run_command(command, input: marked) == refused("line 3: {reason}")
+    expect run_command(command, input: new) == refused("line 2: {reason}")
+  })
+}
+
+test "a heading may have a bar or be a call number" with scenarios {
+  input = "[Box 1 | Camel A]\n100 A2\n[599.63 M42]\n599.63 M42\n[Box 100 A]\n700 C3\n"
+  with_tool(() => {
+    expect run_command("ranges", input: input) == printed([
+      "Box 1 | Camel A: before 599",
+      "599.63 M42: from 599, before 700",
+      "Box 100 A: from 700",
+    ])
+  })
+}
+
 test "a line separator can't hide a book in the title before it" with scenarios {
   with_tool(() => {
     expect run_command("spines", input: "599 M4 | Muli | Ants\u{2028}100 A1 | Ali | Bees")
