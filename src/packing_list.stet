@@ -33,6 +33,13 @@ pub spec fn is_book_line(line: [u8]) -> Bool {
   (any char in utf8_chars(line) { not is_blank_char(char) }) and not line.trim().starts_with("[")
 }
 
+// True of a bracket, a call number and a |, which is a book's line and no box's heading.
+spec fn is_book_in_brackets(line: Str) -> Bool {
+  inside = line.trim().strip_prefix("[") else return false
+  (number, some(_)) = inside.cut('|') else return false
+  call_number.parse_draft(typing.normalize(number)) succeeds
+}
+
 // True if each book and each name would be printed as one line, and be taken for what it is.
 pub spec fn is_printable(box: BookBox) -> Bool {
   (if box.name is some(name) { not name.has('\n') })
@@ -42,6 +49,11 @@ pub spec fn is_printable(box: BookBox) -> Bool {
 pub fn parse(text: Str) -> List<BookBox> {
   claim if succeeds {
     all_books(result).map(book => book.text) == text.lines().filter(line => is_book_line(line))
+  }
+
+  // No book passes for a heading.
+  claim if succeeds {
+    every line in text.lines() { not is_book_in_brackets(line) }
   }
 
   claim if succeeds {
@@ -147,6 +159,7 @@ type Line = blank | heading(Text) | book
 // `names` has the names of the boxes so far.
 fn parse_line(line: Str, line_number: Int, edit names: Set<Text>) -> Line {
   claim if succeeds { (result is :book) == is_book_line(line) }
+  claim if succeeds { not is_book_in_brackets(line) }
   claim if succeeds and result is :heading(name) and not line.has('\n') { not name.has('\n') }
 
   check_characters(line, line_number)

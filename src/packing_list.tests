@@ -1,3 +1,4 @@
+import ./box_labels
 import ./samples { Piece }
 
 test "books belong to the heading above them" {
@@ -48,8 +49,32 @@ test "a book is read or refused, whatever brackets are on its line" {
   expect boxes.flat_map(box => box.books).map(book => book.text) == [line]
 }
 
+test "no book's line can name a box, in a list or in LABELS" (number: CallNumber, is_new: Bool) {
+  var parts = number.parts()
+  if is_new {
+    parts[if number.collection.is_empty() { 1 } else { 2 }] = "?"
+  }
+
+  padding = each("", " \t", "\u{200e}")
+  rest = each("|", " | Mwangi", "| | Camels: A Life [large print]")
+  line = "{padding}{parts.join(each(" ", "\u{a0}"))}{padding}{rest}"
+  expect parse("[Red]\n [{line}] \n600 B2") fails Refusal { line_number: 2, .. }
+  expect entries("[Red]\n[{line}]\n600 B2") fails Refusal { line_number: 2, .. }
+  expect box_labels.parse("Red: all call numbers\n{line}: empty") fails Refusal {
+    line_number: 2,
+    ..,
+  }
+}
+
 test "a box's name may have brackets and bars in it" {
-  name = each("Red [old]", "[Red]", "[Red] [Blue]", "Red | Blue")
+  name = each(
+    "Red [old]",
+    "[Red]",
+    "[Red] [Blue]",
+    "Red | Blue",
+    "599.63 | Camels",
+    "Red | 599.63 M42 | Blue",
+  )
   expect parse("[{name}]").map(box => box.name) == [name]
 }
 
