@@ -6,7 +6,8 @@ None.
 ## Rules that must always hold
 1. Digits in subject numbers and author marks sort as decimal fractions, and volumes as whole
    numbers.
-2. Sorting a list never loses or repeats a book.
+2. Sorting a list never loses or repeats a book. That goes for a book's line that has a `|`, even if it's in
+   brackets.
 3. The moves put a box in order, and no fewer moves would.
 4. A new mark falls strictly between its alphabetical neighbors, and is no other title's mark in its
    collection and subject. That goes for a borrowed mark too.

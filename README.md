@@ -28,6 +28,11 @@ A call number has a collection (letters, optional), a subject number (three digi
 decimals), an author mark (a letter and any digits) and a volume (optional). M419 comes before M42,
 and v.2 before v.10.
 
+A box's name can't begin with a call number, marked or with `?`, and a `|`. So a book's line in
+brackets, such as `[599.63 M42 | Mwangi | Camels]`, is refused, while `[Box 1 | Camel A]` is a heading.
+But `[599.63 M42]` could be a box's name, so **a book in brackets that has no `|` is taken for a
+heading,** with no warning. So is one whose call number is mistyped.
+
 ## Commands
 
 Each command reads a file, or standard input, and prints its answer. None changes a file.

@@ -161,6 +161,7 @@ pub fn parse(text: Str) -> List<BoxLabel> {
 table Mistake | message: Str {
   not_a_label | "expected a label, as in Box 1: from 300, before J 599.63"
   bad_name    | "expected a box's name before the colon, with any brackets in pairs"
+  book_name   | packing_list.book_as_name
   bad_border  | "expected a call number or its beginning, as in J, 599.63 or J 599.63 M4"
   backward    | "the range runs backward, since it has to end after it starts"
   gap         | "there's a gap before this range, which no label covers"
@@ -178,6 +179,7 @@ fn parse_line(line: Str, reached: Border) -> BoxLabel {
   (before_colon, some(range)) = line.cut_last(':') else fail Mistake.not_a_label
   name = before_colon.trim()
   if not packing_list.is_box_name(name) { fail Mistake.bad_name }
+  if packing_list.looks_like_book(name) { fail Mistake.book_name }
   if range.trim() == "empty" { return BoxLabel { name, start: reached, end: reached } }
 
   var (start, end) = parse_range(range)

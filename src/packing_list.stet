@@ -165,6 +165,7 @@ fn parse_line(line: Str, line_number: Int, edit names: Set<Text>) -> Line {
   check_characters(line, line_number)
   if line.is_blank() { return :blank }
   if line.trim().strip_prefix("[") is some(rest) {
+    if looks_like_book(rest) { fail Refusal { line_number, reason: book_as_name } }
     if rest.strip_suffix("]") is some(inside) and is_box_name(inside) {
       name = inside.trim()
       if not names.add(typing.normalize(name)) {
@@ -190,6 +191,16 @@ pub fn check_characters(line: Str, line_number: Int) {
   if line.contains("\u{2028}") or line.contains("\u{2029}") {
     fail Refusal { line_number, reason: "the line has a line or paragraph separator in it" }
   }
+}
+
+pub const book_as_name =
+  "this looks like a book, and a box's name can't begin with a call number and a |"
+
+// A box can't have such a name, or a book's line that was put in brackets would be lost.
+pub fn looks_like_book(name: Str) -> Bool {
+  (number, some(_)) = name.cut('|') else return false
+  _ = call_number.parse_draft(typing.normalize(number)) catch _ { return false }
+  true
 }
 
 // A heading's first bracket has to stay open until its last. Otherwise the line may be a book's, as
