@@ -277,6 +277,56 @@ test "coin doesn't lend a mark that it has just coined" with scenarios {
   })
 }
 
+test "coin keeps volumes together, whatever signs a word processor swapped" with scenarios {
+  input = """
+    916 M4 v.1 | Mbiti, Joy | The "Lion" King
+    916 ? v.2 | Mbiti, Joy | The “Lion” King
+    823 K5 v.1 | Kimani, Peter | Wait...
+    823 ? v.2 | Kimani, Peter | Wait…
+    599 O3 v.1 | Odhiambo, Tom | Well-Known Camels
+    599 ? v.2 | Odhiambo, Tom | Well\u{2011}Known Camels
+    920 A7 v.1 | Abdi, Hawa | Lions -- A Life
+    920 ? v.2 | Abdi, Hawa | Lions—A Life
+    840 D6 v.1 | Diop, Awa | Le « Lion »
+    840 ? v.2 | Diop, Awa | Le "Lion"
+    """
+  with_tool(() => {
+    expect run_command("coin", input: input) == printed([
+      "916 M4 v.1 | Mbiti, Joy | The \"Lion\" King",
+      "916 M4 v.2 | Mbiti, Joy | The “Lion” King",
+      "823 K5 v.1 | Kimani, Peter | Wait...",
+      "823 K5 v.2 | Kimani, Peter | Wait…",
+      "599 O3 v.1 | Odhiambo, Tom | Well-Known Camels",
+      "599 O3 v.2 | Odhiambo, Tom | Well\u{2011}Known Camels",
+      "920 A7 v.1 | Abdi, Hawa | Lions -- A Life",
+      "920 A7 v.2 | Abdi, Hawa | Lions—A Life",
+      "840 D6 v.1 | Diop, Awa | Le « Lion »",
+      "840 D6 v.2 | Diop, Awa | Le \"Lion\"",
+    ])
+  })
+}
+
+test "coin tells titles apart by their other signs, and files them word by word" with scenarios {
+  input = """
+    005 K5 | Kimani, Peter | C
+    005 ? | Kimani, Peter | C++
+    920 A7 | Abdi, Hawa | Lions: A Life
+    920 ? | Abdi, Hawa | Lions - A Life
+    305 M4 | Muli, Ann | Girls Can Build
+    305 ? | Muli, Ann | Girls' Book
+    """
+  with_tool(() => {
+    expect run_command("coin", input: input) == printed([
+      "005 K5 | Kimani, Peter | C",
+      "005 K56 | Kimani, Peter | C++",
+      "920 A7 | Abdi, Hawa | Lions: A Life",
+      "920 A23 | Abdi, Hawa | Lions - A Life",
+      "305 M4 | Muli, Ann | Girls Can Build",
+      "305 M35 | Muli, Ann | Girls' Book",
+    ])
+  })
+}
+
 test "spines draws each call number as the list spells it" with scenarios {
   input =
     "[One]\nJ 599.63 M42 v.2 | Mwangi\n636.29508967 K50\n[Spare]\n[Two]\n" + "910 B3\n".repeat(7)
