@@ -1,4 +1,4 @@
-import ./samples { Piece }
+import ./samples { Piece, TitlePart }
 
 fn name(author: Str, title: Str = "") -> Name {
   name_of(author, title) else panic("it begins with a letter")
@@ -89,6 +89,18 @@ test "a title is the same in capitals, and with any spaces around its signs" (pi
   expect name("Ali", title.replace(":", each(" :", ": ", " : "))) == name("Ali", title)
   expect name("Ali", unicode.upper(title)) == name("Ali", title)
   expect name("Ali", "İki {title}") == name("Ali", "iki {title}")
+}
+
+test "a title is the same, however each of its signs is typed" (parts: List<TitlePart>) {
+  author = each("Ali", "")
+  space = each("", " ")
+  expect name_of(author, parts.map(part => part.typed()).join(space))
+    == name_of(author, parts.map(part => part.plain()).join(space))
+}
+
+test "any other two signs tell titles apart" {
+  signs = ["", " ", "'", "''", "\"", "‹", "-", "_", "~", ".", "..", "...", ":", "+", "++"]
+  expect Set.of(signs.map(sign => name("Ali", "Lions{sign}Life"))).size == signs.size
 }
 
 test "two authors are the same if they file the same" {

@@ -99,3 +99,7 @@ test "no two boxes have names that look the same" (pieces: List<Piece>) {
   expect parse("[Box {plain}]\n[Box {odd}]") fails Refusal { line_number: 2, .. }
   expect parse("[Box {odd}]\n[Box {plain} 2]").size == 2
 }
+
+test "the kind of quote, dash or ellipsis tells boxes apart" {
+  expect parse("[A\"]\n[A”]\n[A-]\n[A--]\n[A–]\n[A...]\n[A…]").size == 7
+}

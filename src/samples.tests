@@ -116,3 +116,25 @@ pub fn typed_twice(pieces: [Piece]) -> (Text, Text) {
 
   (plain, odd)
 }
+
+// The spellings on a line are one part of a title.
+const title_parts: List<List<Text>> = [
+  ["a", "A"],
+  ["the", "The"],
+  ["z", "Z"],
+  ["1"],
+  ["'", "’"],
+  ["\"", "“", "”", "„", "«", "»"],
+  ["-", "--", "\u{2212}", "\u{2010}", "\u{2011}", "\u{2012}", "\u{2013}", "\u{2014}", "\u{2015}"],
+  ["...", "…"],
+  [":"],
+]
+
+pub type PartKind = Int where 0 <= it < 9
+pub data TitlePart { kind: PartKind, spelling: u8 }
+
+pub fn TitlePart.plain(self) -> Text { title_parts[@kind][0] }
+
+pub fn TitlePart.typed(self) -> Text {
+  title_parts[@kind][Int(@spelling) % title_parts[@kind].size]
+}
