@@ -87,6 +87,9 @@ Marks:
   or the lowest if the title has several. So with M4 v.1 and M5 v.2, a second copy of volume 2 becomes
   M4 v.2. Here the title's accents and punctuation count, but its case and spacing don't, so
   "Lions: A Life" and "Lions - A Life" are two titles.
+- In a title, the double quotes `"` `“` `”` `„` `«` `»` are one sign, and `…` is `...`. The hyphen, the
+  minus sign and the dashes from U+2010 to U+2015 are one sign too, and so is any run of them, such as
+  `--`. In a box's name, they all differ.
 - A new book needs a title, and has to file under a letter from A to Z. A marked book that doesn't
   file under one, such as Мули or Þór, doesn't hold up coining. It's nobody's neighbor, so a new mark
   may be on its wrong side, but its own mark is never given out.

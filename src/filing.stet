@@ -50,18 +50,33 @@ pub fn name_of(typed_author: Str, typed_title: Str) -> Name? {
   Name { heading, forenames, title: title_key, spelling: spelling_of(title) }
 }
 
-// The title in lower case, with no spaces beside its punctuation.
+// The title in lower case, with plain signs and no spaces beside them.
 fn spelling_of(title: Str) -> Text {
-  var spelling = "", needs_space = false
-  for word in unicode.words(unicode.name_key(title)) {
-    (signs, _) = unicode.split_prefix_where(word, is_space_or_sign)
-    if needs_space and signs.is_empty() { spelling.push(' ') }
-    spelling.add(word)
-    needs_space = unicode.split_suffix_where(word, is_space_or_sign).1.is_empty()
+  var spelling = "", last = ' '
+  for word in unicode.words(unicode.name_key(title).replace("…", "...")) {
+    var needs_space = not is_space_or_sign(last)
+    for typed in word.chars {
+      c = plain_sign(typed)
+      if needs_space and not is_space_or_sign(c) { spelling.push(' ') }
+
+      // Two hyphens are a dash and a dash is a hyphen, so a run of any length is one sign.
+      if c != '-' or last != '-' { spelling.push_char(c) }
+      last = c
+      needs_space = false
+    }
   }
 
   // Turkish pairs I with ı and İ with i, so all four are one letter here.
   spelling.replace("ı", "i").replace("i\u{307}", "i")
+}
+
+// Word processors swap these unasked.
+fn plain_sign(c: Char) -> Char {
+  match c {
+    '“' | '”' | '„' | '«' | '»' => '"'
+    '\u{2010}'..='\u{2015}' | '\u{2212}' => '-'  // hyphens, dashes and the minus sign
+    else => c
+  }
 }
 
 // Text files word by word, whatever its case, accents and punctuation.
