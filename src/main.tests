@@ -327,6 +327,25 @@ test "coin tells titles apart by their other signs, and files them word by word"
   })
 }
 
+test "coin ignores a tie or a tone mark in an author's name" with scenarios {
+  input = """
+    891 T8 | Turgenev, Ivan | Mumu
+    891 ? | T\u{fe20}S\u{fe21}vetaeva, Marina | Poems
+    896 O4 v.1 | Okara, Gabriel | The Voice
+    896 ? v.2 | O\u{1dc4}kara, Gabriel | The Voice
+    398 ? | O\u{1dc4}kara, Gabriel | River Tales
+    """
+  with_tool(() => {
+    expect run_command("coin", input: input) == printed([
+      "891 T8 | Turgenev, Ivan | Mumu",
+      "891 T78 | T\u{fe20}S\u{fe21}vetaeva, Marina | Poems",
+      "896 O4 v.1 | Okara, Gabriel | The Voice",
+      "896 O4 v.2 | O\u{1dc4}kara, Gabriel | The Voice",
+      "398 O4 | O\u{1dc4}kara, Gabriel | River Tales",
+    ])
+  })
+}
+
 test "spines draws each call number as the list spells it" with scenarios {
   input =
     "[One]\nJ 599.63 M42 v.2 | Mwangi\n636.29508967 K50\n[Spare]\n[Two]\n" + "910 B3\n".repeat(7)
