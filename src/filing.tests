@@ -103,6 +103,36 @@ test "any other two signs tell titles apart" {
   expect Set.of(signs.map(sign => name("Ali", "Lions{sign}Life"))).size == signs.size
 }
 
+// Unicode's five blocks of accents, and then some from Cyrillic, N'Ko, Ethiopic and Coptic.
+const accents: List<(Int, Int)> = [
+  (0x300, 0x36f),
+  (0x1ab0, 0x1add),
+  (0x1ae0, 0x1aeb),
+  (0x1dc0, 0x1dff),
+  (0x20d0, 0x20f0),
+  (0xfe20, 0xfe2f),
+  (0x483, 0x487),
+  (0x7eb, 0x7f3),
+  (0x135d, 0x135f),
+  (0x2cef, 0x2cf1),
+]
+
+test "no accent counts in filing, but each one that can be seen tells titles apart" {
+  (first, last) = each(accents)
+  accent = Char.of(u32(each(first..last + 1))) else panic("it's a character")
+  (before, after) = each(("O", "kara"), ("Ok", "ara"), ("Okará", ""))
+  accented = "{before}{accent}{after}"
+  expect author_of("{accented}, {accented}") == Author { surname: "okara", forenames: "okara" }
+  expect name("", accented).heading == "okara" and name("Ali", accented).title == "okara"
+  expect (name("Ali", accented) == name("Ali", before + after))
+    == unicode.is_default_ignorable(accent)
+}
+
+test "a sign that spells a vowel or a consonant isn't an accent" {
+  (one, other) = each(("कुमार", "कमार"), ("शर्मा", "शरमा"), ("がく", "かく"), ("Юрий", "Юрии"))
+  expect author_of("Ali, {one}") != author_of("Ali, {other}")
+}
+
 test "two authors are the same if they file the same" {
   expect author_of(each("MBÍTI,Joy", " Mbiti ,  Joy. ", "\u{200b}Mbiti, Joy"))
     == author_of("Mbiti, Joy")
