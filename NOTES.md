@@ -80,6 +80,8 @@ Marks:
 - Books file by the author up to any comma, then the rest of the author, then the title. A book with
   no author files under its title. Filing goes word by word, and ignores case, accents, punctuation
   and a title's opening "A", "An" or "The".
+- Ties and tone marks are accents, in any script. Vowel signs and viramas aren't, and й and が are
+  letters of their own.
 - An apostrophe of any kind joins two parts of a word, and other punctuation separates words.
 - A title's article has no accent, and a space comes right after it. "A-Z", "A - Z", "A. A. Milne" and
   "À la carte" all file under A. "A is for Africa" files under I.

@@ -81,8 +81,25 @@ fn plain_sign(c: Char) -> Char {
 
 // Text files word by word, whatever its case, accents and punctuation.
 fn key(text: Str) -> Text {
-  folded = text_search.fold(text).replace("'", "")
+  folded = text_search.fold(without_accents(text)).replace("'", "")
   unicode.split_where(folded, is_space_or_sign).filter(word => not word.is_empty()).join(" ")
+}
+
+// text_search.fold drops the accents that are one character with their letter, but few others.
+fn without_accents(text: Str) -> Text { unicode.split_where(text, is_accent).join("") }
+
+const diacritics = unicode.property_ranges("Diacritic") else panic("Unicode has this property")
+const viramas = unicode.property_ranges("Grapheme_Link") else panic("Unicode has this property")
+
+// A vowel sign isn't an accent, and nor is a virama, which takes a vowel away.
+fn is_accent(c: Char) -> Bool {
+  if unicode.category(c) is not (:nonspacing_mark | :enclosing_mark) { return false }
+  unicode.script(c) is :inherited or (is_in(c, diacritics) and not is_in(c, viramas))
+}
+
+// `ranges` has the first and last code point of each range.
+fn is_in(c: Char, ranges: [Int]) -> Bool {
+  ranges.chunks(2).any(range => range[0] <= Int(c) <= range[1])
 }
 
 fn is_space_or_sign(c: Char) -> Bool { c.is_space() or unicode.is_punctuation_or_symbol(c) }
