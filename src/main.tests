@@ -346,6 +346,23 @@ test "coin ignores a tie or a tone mark in an author's name" with scenarios {
   })
 }
 
+test "coin matches a rare capital with its small letter" with scenarios {
+  input = """
+    398 K4 v.1 | Kuku | Kaɽa
+    398 ? v.2 | Kuku | KAⱤA
+    636 K7 | Kaɽa, Ann | Goats
+    599 ? | KAⱤA, ANN | Camels
+    """
+  with_tool(() => {
+    expect run_command("coin", input: input) == printed([
+      "398 K4 v.1 | Kuku | Kaɽa",
+      "398 K4 v.2 | Kuku | KAⱤA",
+      "636 K7 | Kaɽa, Ann | Goats",
+      "599 K7 | KAⱤA, ANN | Camels",
+    ])
+  })
+}
+
 test "spines draws each call number as the list spells it" with scenarios {
   input =
     "[One]\nJ 599.63 M42 v.2 | Mwangi\n636.29508967 K50\n[Spare]\n[Two]\n" + "910 B3\n".repeat(7)
