@@ -133,6 +133,26 @@ test "a sign that spells a vowel or a consonant isn't an accent" {
   expect author_of("Ali, {one}") != author_of("Ali, {other}")
 }
 
+test "case doesn't count for any letter of an author or a title" {
+  for code in 0..=0x10ffff {
+    letter = Char.of(u32(code)) else continue
+    if not unicode.is_letter(letter) { continue }
+
+    word = "Ka{letter}a"
+    for recased in [unicode.upper("{letter}"), unicode.lower("{letter}")] {
+      other = "Ka{recased}a"
+      if other == word { continue }
+      expect name("{other}, {other}", other) == name("{word}, {word}", word)
+      expect name("", other) == name("", word)
+    }
+  }
+}
+
+test "the four Turkish i's are one letter" {
+  word = "K{each("I", "İ", "ı")}z"
+  expect name(word, word) == name("Kiz", "Kiz")
+}
+
 test "two authors are the same if they file the same" {
   expect author_of(each("MBÍTI,Joy", " Mbiti ,  Joy. ", "\u{200b}Mbiti, Joy"))
     == author_of("Mbiti, Joy")
