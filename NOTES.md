@@ -82,6 +82,8 @@ Marks:
   and a title's opening "A", "An" or "The".
 - Ties and tone marks are accents, in any script. Vowel signs and viramas aren't, and й and が are
   letters of their own.
+- The Turkish I, İ, ı and i are one letter, even in telling titles apart. A letter whose capital is two
+  letters files as those, so ß is ss and ᾳ is αι.
 - An apostrophe of any kind joins two parts of a word, and other punctuation separates words.
 - A title's article has no accent, and a space comes right after it. "A-Z", "A - Z", "A. A. Milne" and
   "À la carte" all file under A. "A is for Africa" files under I.

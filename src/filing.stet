@@ -53,7 +53,7 @@ pub fn name_of(typed_author: Str, typed_title: Str) -> Name? {
 // The title in lower case, with plain signs and no spaces beside them.
 fn spelling_of(title: Str) -> Text {
   var spelling = "", last = ' '
-  for word in unicode.words(unicode.name_key(title).replace("…", "...")) {
+  for word in unicode.words(without_case(title).replace("…", "...")) {
     var needs_space = not is_space_or_sign(last)
     for typed in word.chars {
       c = plain_sign(typed)
@@ -81,8 +81,14 @@ fn plain_sign(c: Char) -> Char {
 
 // Text files word by word, whatever its case, accents and punctuation.
 fn key(text: Str) -> Text {
-  folded = text_search.fold(without_accents(text)).replace("'", "")
+  folded = text_search.fold(without_case(without_accents(text))).replace("'", "")
   unicode.split_where(folded, is_space_or_sign).filter(word => not word.is_empty()).join(" ")
+}
+
+// Folding takes some letters apart, such as ŉ, and the apostrophe that comes out has to be plain
+// too.
+fn without_case(text: Str) -> Text {
+  if text.is_ascii() { text.lower_ascii() } else { typing.normalize(unicode.name_key(text)) }
 }
 
 // text_search.fold drops the accents that are one character with their letter, but few others.
