@@ -363,6 +363,31 @@ test "coin matches a rare capital with its small letter" with scenarios {
   })
 }
 
+test "coin keeps volumes together, whatever spaces are beside their punctuation" with scenarios {
+  input = """
+    916 M4 v.1 | Mbiti, Joy | L'Afrique
+    916 ? v.2 | Mbiti, Joy | L' Afrique
+    781 K5 v.1 | Kimani, Peter | Rock 'n' Roll
+    781 ? v.2 | Kimani, Peter | Rock'n'Roll
+    599 O3 v.1 | Odhiambo, Tom | A-Z of Camels
+    599 ? v.2 | Odhiambo, Tom | A -Z of Camels
+    551 ? v.1 | Abdi, Hawa | L'Eau
+    551 ? v.2 | Abdi, Hawa | L' Eau
+    """
+  with_tool(() => {
+    expect run_command("coin", input: input) == printed([
+      "916 M4 v.1 | Mbiti, Joy | L'Afrique",
+      "916 M4 v.2 | Mbiti, Joy | L' Afrique",
+      "781 K5 v.1 | Kimani, Peter | Rock 'n' Roll",
+      "781 K5 v.2 | Kimani, Peter | Rock'n'Roll",
+      "599 O3 v.1 | Odhiambo, Tom | A-Z of Camels",
+      "599 O3 v.2 | Odhiambo, Tom | A -Z of Camels",
+      "551 A23 v.1 | Abdi, Hawa | L'Eau",
+      "551 A23 v.2 | Abdi, Hawa | L' Eau",
+    ])
+  })
+}
+
 test "spines draws each call number as the list spells it" with scenarios {
   input =
     "[One]\nJ 599.63 M42 v.2 | Mwangi\n636.29508967 K50\n[Spare]\n[Two]\n" + "910 B3\n".repeat(7)
