@@ -1,4 +1,5 @@
 import ./call_number
+import ./samples { TitlePart }
 
 // The marks on each line, after coining.
 fn marks_for(lines: [Str]) -> Text {
@@ -56,6 +57,30 @@ test "a book with no author files under its title" {
 test "the A of A-Z is no article" {
   expect marks_for(["599 ? | | A-Z of Camels"]) == "A29"
   expect marks_for(["599 M4 | Muli | Ants", "599 ? | Muli | A-Z of Camels"]) == "M4 M35"
+}
+
+test "a title files at the earliest of its spellings, marked or new" {
+  labor = "916 M5 | Mbiti | Labor"
+  expect marks_for([labor, "916 ? | Mbiti | L'Eau", "916 ? | Mbiti | L' Eau"]) == "M5 M35 M35"
+  expect marks_for([
+    "916 M2 | Mbiti | L'Eau",
+    "916 {each("M2", "?")} | Mbiti | L' Eau",
+    "916 ? | Mbiti | Labor",
+  ]) == "M2 M2 M35"
+  expect marks_for(["916 M7 | Mbiti | L' Eau", "916 M6 | Mbiti | L'Eau", "916 ? | Mbiti | L' Eau"])
+    == "M7 M6 M6"
+}
+
+test "a spelling in another subject, or by another author, doesn't move a title" {
+  other = each("917 M1 | Mbiti", "J 916 M1 | Mbiti", "916 M1 | Mazrui", "916 M1 |")
+  expect marks_for(["{other} | L' Eau", "916 M5 | Mbiti | Labor", "916 ? | Mbiti | L'Eau"])
+    == "M1 M5 M55"
+}
+
+test "a title with no author gets the letter of its earliest spelling that has one" {
+  expect marks_for(["599 ? | | A -Z of Camels", "599 ? | | A-Z of Camels"]) == "A29 A29"
+  (first, second) = each(("A-1", "A -1"), ("A -1", "A-1"))
+  expect marks_for(["599 A5 | | {first} Camels", "599 ? | | {second} Camels"]) == "A5 A5"
 }
 
 test "a misfiled book only blocks the gap where the marks run backward" {
@@ -431,4 +456,45 @@ test "any list is coined as its subjects would be alone, with the borrowed marks
   }
 
   expect coin(list) == expected.join("")
+}
+
+// Two of these are one title exactly when they have the same author and ending.
+data Spaced { subject: Choice, author: Choice, ending: Choice, spaces: u8, mark: Choice? }
+
+fn Spaced.line(self, parts: [TitlePart], spaces: u8) -> Text {
+  mark = if @mark is some(choice) { "A{3 + choice}" } else { "?" }
+  author = ["", "Abdi", "Ali"][@author]
+  "59{@subject} {mark} | {author} | {samples.spaced(parts, spaces)}{"!".repeat(@ending)}"
+}
+
+fn Spaced.is_volume_of(self, other: Spaced) -> Bool {
+  @subject == other.subject and @author == other.author and @ending == other.ending
+}
+
+// Where the book would file if it were the only one.
+fn name_alone(line: Str) -> Name? {
+  entry = packing_list.entries(line)[0]
+  filing.name_of(entry.author, entry.title)
+}
+
+test "any list is coined as if each title were always typed in its earliest spelling" (
+  parts: List<TitlePart>,
+  drawn: List<(Spaced, u8)>,
+) {
+  // Each book has a new volume, with other spaces.
+  var books = List<Spaced>()
+  for (book, spaces) in drawn { books.extend([book, Spaced { ..book, spaces, mark: none }]) }
+
+  typed = books.map(book => book.line(parts, book.spaces))
+  places = List.filled_by(books.size, at => (books[at], name_alone(typed[at])))
+  retyped = books.map(book => {
+    earliest = places
+      .filter(place => place.0.is_volume_of(book))
+      .filter_map(((other, name)) => (try name, other.spaces))
+      .min()
+    book.line(parts, earliest?.1 else book.spaces)
+  })
+
+  expect (marks_for(typed) catch refusal { refusal.reason })
+    == (marks_for(retyped) catch refusal { refusal.reason })
 }

@@ -138,3 +138,17 @@ pub fn TitlePart.plain(self) -> Text { title_parts[@kind][0] }
 pub fn TitlePart.typed(self) -> Text {
   title_parts[@kind][Int(@spelling) % title_parts[@kind].size]
 }
+
+fn TitlePart.is_word(self) -> Bool { @kind < 4 }
+
+// There's always a space between two words, and the bits of `spaces` put others beside the signs.
+pub fn spaced(parts: [TitlePart], spaces: u8) -> Text {
+  var title = ""
+  for at, part in parts {
+    is_between_words = at > 0 and parts[at - 1].is_word() and part.is_word()
+    if is_between_words or ((spaces >> (at % 8)) & 1) == 1 { title.push(' ') }
+    title.add(part.typed())
+  }
+
+  title
+}
