@@ -94,6 +94,9 @@ Marks:
 - In a title, the double quotes `"` `“` `”` `„` `«` `»` are one sign, and `…` is `...`. The hyphen, the
   minus sign and the dashes from U+2010 to U+2015 are one sign too, and so is any run of them, such as
   `--`. In a box's name, they all differ.
+- A space beside punctuation never makes a second title, but it can change where one files, as in
+  "L' Afrique" or "A -Z". A title then files at the earliest of its spellings in its collection and
+  subject, marked or new, leaving out any that file under no letter.
 - A new book needs a title, and has to file under a letter from A to Z. A marked book that doesn't
   file under one, such as Мули or Þór, doesn't hold up coining. It's nobody's neighbor, so a new mark
   may be on its wrong side, but its own mark is never given out.

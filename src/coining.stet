@@ -1,9 +1,9 @@
 // Gives an author mark to each new title in a packing list, where a ? stands in for its mark. A
 // title's neighbors are the books in its collection and subject, whichever boxes they're in.
-part lending, mark_rules, proofs/coining, proofs/gaps
+part lending, mark_rules, titles, proofs/coining, proofs/gaps
 
 import ./call_number { Mark, Subject }
-import ./filing { Author, Name }
+import ./filing { Author, Card, Name, Title }
 import ./marks { Gap }
 import ./packing_list { Entry, Refusal }
 import ./typing
@@ -185,9 +185,10 @@ fn coin_in_subject(entries: [Entry], offers: Map<Int, Mark>, edit marks_by_line:
     }
   }
 
-  new_titles = new_titles_in(entries)
+  names = names_in(entries)
+  new_titles = new_titles_in(entries, names)
   offered = offers_by_name(new_titles, offers)
-  marks_by_name = marks_for_titles(new_titles, entries, offered)
+  marks_by_name = marks_for_titles(new_titles, entries, names, offered)
   for at, title in new_titles {
     invariant every done in 0..at {
       marks_by_line.get(new_titles[done].line_number) == marks_by_name.get(new_titles[done].name)
@@ -210,15 +211,16 @@ fn coin_in_subject(entries: [Entry], offers: Map<Int, Mark>, edit marks_by_line:
   }
 }
 
-fn new_titles_in(entries: [Entry]) -> List<NewTitle> {
+fn new_titles_in(entries: [Entry], names: [Name?]) -> List<NewTitle> {
+  proved require are_names_for(names, entries)
   claim if succeeds { are_titles_for(result, entries) }
   claim if fails {
     any book in entries { cannot_be_marked(book, entries) }
   }
 
   var titles = List<NewTitle>()
-  for entry in entries {
-    if entry.number.mark is none { titles.push(new_title(entry)) }
+  for at, entry in entries {
+    if entry.number.mark is none { titles.push(new_title(entry, names[at])) }
   }
 
   titles
@@ -228,15 +230,17 @@ fn new_titles_in(entries: [Entry]) -> List<NewTitle> {
 fn marks_for_titles(
   new_titles: [NewTitle],
   entries: [Entry],
+  names: [Name?],
   offers: Map<Name, Mark>,
 ) -> Map<Name, Mark> {
+  proved require are_names_for(names, entries)
   claim if succeeds { are_marks_for(result, new_titles, entries) }
   claim if succeeds { are_offers_taken(result, new_titles, entries, offers) }
   claim if fails {
     any title in new_titles { is_crowded_out(title.name, entries) }
   }
 
-  shelf = shelf_of(entries)
+  shelf = shelf_of(entries, names)
 
   // A book with no name is nobody's neighbor, but its mark is taken all the same.
   taken = Set.of(entries.filter_map(entry => entry.number.mark))
@@ -262,10 +266,19 @@ fn marks_for_titles(
   marks_by_name
 }
 
-fn shelf_of(entries: [Entry]) -> List<Shelved> {
+fn shelf_of(entries: [Entry], names: [Name?]) -> List<Shelved> {
+  proved require are_names_for(names, entries)
   claim is_filed(result) and is_shelf_for(result, entries)
 
-  entries.filter_map(shelved).sorted()
+  var shelf = List<Shelved>()
+  for at, entry in entries {
+    if entry.number.mark is some(mark) and names[at] is some(name) {
+      shelf.push(Shelved { name, mark, line_number: entry.line_number })
+    }
+  }
+
+  shelf.sort()
+  shelf
 }
 
 fn lowest_marks(shelf: [Shelved]) -> Map<Name, Mark> {
@@ -377,19 +390,10 @@ fn gap_at(place: Size, shelf: [Shelved]) -> Gap {
   Gap { low: shelf.get(place - 1)?.mark, high: shelf.get(place)?.mark }
 }
 
-fn shelved(entry: Entry) -> Shelved? {
-  claim result?.name == if entry.number.mark is none { none } else { name_of(entry) }
-  claim if result is some(book) { book.mark == entry.number.mark }
-
-  mark = try entry.number.mark
-  name = try filing.name_of(entry.author, entry.title)
-  Shelved { name, mark, line_number: entry.line_number }
-}
-
-fn new_title(entry: Entry) -> NewTitle {
-  claim fails == (typing.looks_blank(entry.title) or name_of(entry) is none)
+fn new_title(entry: Entry, filed_as: Name?) -> NewTitle {
+  claim fails == (typing.looks_blank(entry.title) or filed_as is none)
   claim if succeeds {
-    result.line_number == entry.line_number and result.name == name_of(entry)
+    result.line_number == entry.line_number and result.name == filed_as
   }
 
   line_number = entry.line_number
@@ -400,7 +404,7 @@ fn new_title(entry: Entry) -> NewTitle {
     }
   }
 
-  name = filing.name_of(entry.author, entry.title) else fail Refusal {
+  name = filed_as else fail Refusal {
     line_number,
     reason: "the author, or the title if there's no author, has to begin with a letter from A to Z",
   }

@@ -474,7 +474,7 @@ fn Spaced.is_volume_of(self, other: Spaced) -> Bool {
 // Where the book would file if it were the only one.
 fn name_alone(line: Str) -> Name? {
   entry = packing_list.entries(line)[0]
-  filing.name_of(entry.author, entry.title)
+  filing.card_of(entry.author, entry.title).name()
 }
 
 test "any list is coined as if each title were always typed in its earliest spelling" (

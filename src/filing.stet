@@ -32,22 +32,35 @@ pub spec fn Name.is_under(self, author: Author) -> Bool {
   @heading == author.surname and @forenames == author.forenames
 }
 
-// Returns none unless the book files under a letter from A to Z, as marks do.
-pub fn name_of(typed_author: Str, typed_title: Str) -> Name? {
-  claim if result is some(name) and author_of(typed_author) is some(author) {
-    name.is_under(author)
-  }
+// Two books with equal Titles are volumes or copies, however they were typed.
+pub data Title { author: Author?, spelling: Text }
+
+// What one line says of its book. `words` is the title as filed, which a space beside a sign can
+// change.
+pub data Card { title: Title, words: Text }
+
+pub fn card_of(typed_author: Str, typed_title: Str) -> Card {
+  claim result.title.author == author_of(typed_author)
 
   title = typing.normalize(typed_title)
-  title_key = key(without_article(title))
-  (heading, forenames) = match author_of(typed_author) {
+  Card {
+    title: Title { author: author_of(typed_author), spelling: spelling_of(title) },
+    words: key(without_article(title)),
+  }
+}
+
+// Returns none unless the book files under a letter from A to Z, as marks do.
+pub fn Card.name(self) -> Name? {
+  claim if result is some(name) and @title.author is some(author) { name.is_under(author) }
+
+  (heading, forenames) = match @title.author {
     some(author) => (author.surname, author.forenames)
-    none => (title_key, "")
+    none => (@words, "")
   }
 
   if heading.get(0) is not some('a'..='z') { return none }
 
-  Name { heading, forenames, title: title_key, spelling: spelling_of(title) }
+  Name { heading, forenames, title: @words, spelling: @title.spelling }
 }
 
 // The title in lower case, with plain signs and no spaces beside them.

@@ -1,5 +1,7 @@
 import ./samples { Piece, TitlePart }
 
+fn name_of(author: Str, title: Str) -> Name? { card_of(author, title).name() }
+
 fn name(author: Str, title: Str = "") -> Name {
   name_of(author, title) else panic("it begins with a letter")
 }

@@ -5,11 +5,11 @@ part of coining
 // line number.
 pub spec fn is_well_marked(book: Entry, subject: [Entry], marks: Map<Int, Mark>) -> Bool {
   if book.number.mark is not none { return true }
-  name = name_of(book) else return false
+  name = name_of(book, subject) else return false
   mark = marks.get(book.line_number) else return false
   suits_old_books(name, mark, subject) and every other in subject {
     if other.number.mark is none {
-      name_of(other) is some(other_name)
+      name_of(other, subject) is some(other_name)
         and marks.get(other.line_number) is some(other_mark)
         and suits_new_book(name, mark, other_name, other_mark, subject)
     }
@@ -20,15 +20,15 @@ pub spec fn is_well_marked(book: Entry, subject: [Entry], marks: Map<Int, Mark>)
 // unused, and is strictly between all the marks of the old titles on either side of it.
 pub spec fn suits_old_books(name: Name, mark: Mark, subject: [Entry]) -> Bool {
   if is_old_title(name, subject) {
-    (any book in subject { name_of(book) == name and book.number.mark == mark })
+    (any book in subject { name_of(book, subject) == name and book.number.mark == mark })
       and every book in subject {
-        if name_of(book) == name and book.number.mark is some(own) { mark <= own }
+        if name_of(book, subject) == name and book.number.mark is some(own) { mark <= own }
       }
   } else {
     every book in subject {
       if book.number.mark is some(own) {
         own != mark
-          and if name_of(book) is some(other) {
+          and if name_of(book, subject) is some(other) {
             (if is_next(other, name, subject) { own < mark })
               and if is_next(name, other, subject) { mark < own }
           }
@@ -41,7 +41,7 @@ pub spec fn suits_old_books(name: Name, mark: Mark, subject: [Entry]) -> Bool {
 // letter.
 pub spec fn cannot_be_marked(book: Entry, subject: [Entry]) -> Bool {
   if book.number.mark is not none { return false }
-  name = name_of(book) else return true
+  name = name_of(book, subject) else return true
   typing.looks_blank(book.title) or is_crowded_out(name, subject)
 }
 
@@ -108,11 +108,11 @@ pub spec fn takes_its_offer(
   marks: Map<Int, Mark>,
 ) -> Bool {
   offer = offers.get(book.line_number) else return true
-  name = name_of(book) else return false
+  name = name_of(book, subject) else return false
   marks.get(book.line_number) == offer
     or not suits_old_books(name, offer, subject)
     or any other in subject {
-      name_of(other) is some(other_name)
+      name_of(other, subject) is some(other_name)
         and other_name < name
         and offers.get(other.line_number) is some(borrowed)
         and marks.get(other.line_number) == borrowed
@@ -123,12 +123,16 @@ pub spec fn takes_its_offer(
 // True if `first` files before `second`, with no old book between them.
 pub spec fn is_next(first: Name, second: Name, subject: [Entry]) -> Bool {
   first < second and every book in subject {
-    if book.number.mark is not none and name_of(book) is some(name) { not (first < name < second) }
+    if book.number.mark is not none and name_of(book, subject) is some(name) {
+      not (first < name < second)
+    }
   }
 }
 
 pub spec fn is_old_title(name: Name, subject: [Entry]) -> Bool {
-  any book in subject { book.number.mark is not none and name_of(book) == name }
+  any book in subject {
+    book.number.mark is not none and name_of(book, subject) == name
+  }
 }
 
 pub spec fn same_subject(book: Entry, entries: [Entry]) -> [Entry] {
@@ -142,9 +146,19 @@ pub spec fn same_author(book: Entry, entries: [Entry]) -> [Entry] {
   entries.filter(other => author_of(other) == author_of(book))
 }
 
-pub spec fn name_of(book: Entry) -> Name? {
+// A book files at the earliest of its title's spellings in its collection and subject.
+pub spec fn name_of(book: Entry, subject: [Entry]) -> Name? {
   opaque
-  filing.name_of(book.author, book.title)
+  earliest_name(card_of(book).title, subject.map(card_of))
+}
+
+pub spec fn earliest_name(title: Title, cards: [Card]) -> Name? {
+  cards.filter(card => card.title == title).filter_map(card => card.name()).min()
+}
+
+pub spec fn card_of(book: Entry) -> Card {
+  opaque
+  filing.card_of(book.author, book.title)
 }
 
 pub spec fn author_of(book: Entry) -> Author? {

@@ -13,31 +13,35 @@ proof fn finds_new_book(entries: [Entry], lines: [Str], at: Int) {
   claim has_new_book(entries, at + 1) == needs_mark(lines[at])
 }
 
+spec fn are_names_for(names: [Name?], subject: [Entry]) -> Bool {
+  names.size == subject.size and every at, book in subject { names[at] == name_of(book, subject) }
+}
+
 spec fn are_titles_for(titles: [NewTitle], entries: [Entry]) -> Bool {
   (every title in titles {
-    any entry in entries { is_title_for(title, entry) }
+    any entry in entries { is_title_for(title, entry, entries) }
   })
     and every entry in entries {
       if entry.number.mark is none {
-        any title in titles { is_title_for(title, entry) }
+        any title in titles { is_title_for(title, entry, entries) }
       }
     }
 }
 
-spec fn is_title_for(title: NewTitle, entry: Entry) -> Bool {
+spec fn is_title_for(title: NewTitle, entry: Entry, entries: [Entry]) -> Bool {
   entry.number.mark is none
     and entry.line_number == title.line_number
-    and name_of(entry) == title.name
+    and name_of(entry, entries) == title.name
 }
 
 spec fn is_shelf_for(shelf: [Shelved], entries: [Entry]) -> Bool {
   (every book in shelf {
     any entry in entries {
-      name_of(entry) == book.name and entry.number.mark == book.mark
+      name_of(entry, entries) == book.name and entry.number.mark == book.mark
     }
   })
     and every entry in entries {
-      if entry.number.mark is some(mark) and name_of(entry) is some(name) {
+      if entry.number.mark is some(mark) and name_of(entry, entries) is some(name) {
         any book in shelf { book.name == name and book.mark == mark }
       }
     }
@@ -99,15 +103,15 @@ spec fn are_offers_taken(
 spec fn are_consistent(offers: Map<Int, Mark>, subject: [Entry]) -> Bool {
   every book in subject {
     (if offers.has(book.line_number) { book.number.mark is none })
-      and every other in subject { offers_agree(book, other, offers) }
+      and every other in subject { offers_agree(book, other, subject, offers) }
   }
 }
 
-spec fn offers_agree(book: Entry, other: Entry, offers: Map<Int, Mark>) -> Bool {
-  name = name_of(book) else return true
+spec fn offers_agree(book: Entry, other: Entry, subject: [Entry], offers: Map<Int, Mark>) -> Bool {
+  name = name_of(book, subject) else return true
   offer = offers.get(book.line_number) else return true
   other_offer = offers.get(other.line_number) else return true
-  name_of(other) != name or offer == other_offer
+  name_of(other, subject) != name or offer == other_offer
 }
 
 proof fn offers_are_consistent(entries: [Entry], books: [Entry], offers: Map<Int, Mark>) {
@@ -119,19 +123,25 @@ proof fn offers_are_consistent(entries: [Entry], books: [Entry], offers: Map<Int
   claim are_consistent(offers, books)
 
   prove every book in books {
-    every other in books { offers_agree(book, other, offers) }
+    every other in books { offers_agree(book, other, books, offers) }
   } by {
-    same_offer(book, other, entries, offers)
+    same_offer(book, other, books, entries, offers)
   }
 }
 
-proof fn same_offer(book: Entry, other: Entry, entries: [Entry], offers: Map<Int, Mark>) {
+proof fn same_offer(
+  book: Entry,
+  other: Entry,
+  subject: [Entry],
+  entries: [Entry],
+  offers: Map<Int, Mark>,
+) {
   require is_right_offer(offers.get(book.line_number), book, same_author(book, entries))
   require is_right_offer(offers.get(other.line_number), other, same_author(other, entries))
-  claim offers_agree(book, other, offers)
+  claim offers_agree(book, other, subject, offers)
 
-  if name_of(book) is not none
-      and name_of(book) == name_of(other)
+  if name_of(book, subject) is not none
+      and name_of(book, subject) == name_of(other, subject)
       and offers.has(book.line_number)
       and offers.has(other.line_number) {
     prove author_of(book) == author_of(other)
