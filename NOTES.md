@@ -119,4 +119,5 @@ Borrowed marks:
   titles that have borrowed so far. So of two that can't both borrow, the one that files first does.
   The rest are coined around them, so borrowing never gets a list refused.
 - Volumes and copies share their title's mark, borrowed or not. `| | Milk` files just as
-  `| Milk | Milk` does, so it counts as a copy of that book.
+  `| Milk | Milk` does, so it counts as a copy of that book. It's enough that one of the title's
+  spellings in the subject files as the author does.

@@ -219,6 +219,14 @@ test "a book with no author that files just as a borrower does is its copy, in e
     == "M6 M6 M6"
 }
 
+test "a book with no author stays a copy of its namesake's, whatever spaces are in their titles" {
+  expect marks_for([
+    "551 L4 | L'Eau | {each("L'Eau", "L' Eau")}",
+    "551 ? | | {each("L'Eau", "L' Eau")}",
+    "551 ? | {each("", "L'Eau")} | L'Eau",
+  ]) == "L4 L4 L4"
+}
+
 test "a new book keeps the rest of its call number" (number: call_number.CallNumber) {
   volume = if number.volume == call_number.no_volume { "" } else { "v.{number.volume}" }
   coined = coin("{number.collection} {number.subject} ? {volume}| Muli? | Lions?")

@@ -49,6 +49,13 @@ pub fn card_of(typed_author: Str, typed_title: Str) -> Card {
   }
 }
 
+pub fn Card.without_author(self) -> Title { Title { author: none, spelling: @title.spelling } }
+
+// The same title by an author who's named for it, as in `| Milk | Milk`.
+pub fn Card.by_namesake(self) -> Title {
+  Title { author: Author { surname: @words, forenames: "" }, spelling: @title.spelling }
+}
+
 // Returns none unless the book files under a letter from A to Z, as marks do.
 pub fn Card.name(self) -> Name? {
   claim if result is some(name) and @title.author is some(author) { name.is_under(author) }

@@ -149,11 +149,22 @@ pub spec fn same_author(book: Entry, entries: [Entry]) -> [Entry] {
 // A book files at the earliest of its title's spellings in its collection and subject.
 pub spec fn name_of(book: Entry, subject: [Entry]) -> Name? {
   opaque
-  earliest_name(card_of(book).title, subject.map(card_of))
+  title = card_of(book).title
+  cards = subject.map(card_of)
+  namesake_name(title, cards) else earliest_name(title, cards)
 }
 
 pub spec fn earliest_name(title: Title, cards: [Card]) -> Name? {
   cards.filter(card => card.title == title).filter_map(card => card.name()).min()
+}
+
+// A title with no author files with the same title by an author who's named for it, if there is
+// one.
+pub spec fn namesake_name(title: Title, cards: [Card]) -> Name? {
+  cards
+    .filter(card => card.without_author() == title)
+    .filter_map(card => earliest_name(card.by_namesake(), cards))
+    .min()
 }
 
 pub spec fn card_of(book: Entry) -> Card {

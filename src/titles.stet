@@ -8,7 +8,8 @@ fn names_in(subject: [Entry]) -> List<Name?> {
 
   cards = subject.map(book => filing.card_of(book.author, book.title))
   earliest = earliest_names(cards)
-  cards.map(card => earliest.get(card.title))
+  namesakes = namesake_names(cards, earliest)
+  cards.map(card => namesakes.get(card.title) else earliest.get(card.title))
 }
 
 fn earliest_names(cards: [Card]) -> Map<Title, Name> {
@@ -16,10 +17,30 @@ fn earliest_names(cards: [Card]) -> Map<Title, Name> {
 
   var earliest = Map<Title, Name>()
   for card in cards {
-    name = card.name() else continue
-    if earliest.get(card.title) is some(other) and other <= name { continue }
-    earliest[card.title] = name
+    if card.name() is some(name) { keep_earlier(edit earliest, card.title, name) }
   }
 
   earliest
+}
+
+// `| | Milk` is a copy of `| Milk | Milk`, so it has to file wherever that does.
+fn namesake_names(cards: [Card], earliest: Map<Title, Name>) -> Map<Title, Name> {
+  proved require every title: Title { earliest.get(title) == earliest_name(title, cards) }
+  claim every card in cards { result.get(card.title) == namesake_name(card.title, cards) }
+
+  var names = Map<Title, Name>()
+  if cards.all(card => card.title.author is not none) { return names }
+
+  for card in cards {
+    if earliest.get(card.by_namesake()) is some(name) {
+      keep_earlier(edit names, card.without_author(), name)
+    }
+  }
+
+  names
+}
+
+fn keep_earlier(edit names: Map<Title, Name>, title: Title, take name: Name) {
+  if names.get(title) is some(other) and other <= name { return }
+  names[title] = name
 }
