@@ -72,8 +72,9 @@ pub fn Card.name(self) -> Name? {
 
 // The title in lower case, with plain signs and no spaces beside them.
 fn spelling_of(title: Str) -> Text {
+  folded = with_plain_apostrophes(unicode.name_key(title)).replace("…", "...")
   var spelling = "", last = ' '
-  for word in unicode.words(without_case(title).replace("…", "...")) {
+  for word in unicode.words(folded) {
     var needs_space = not is_space_or_sign(last)
     for typed in word.chars {
       c = plain_sign(typed)
@@ -101,18 +102,22 @@ fn plain_sign(c: Char) -> Char {
 
 // Text files word by word, whatever its case, accents and punctuation.
 fn key(text: Str) -> Text {
-  folded = text_search.fold(without_case(without_accents(text))).replace("'", "")
+  folded = plain_letters(text).replace("'", "")
   unicode.split_where(folded, is_space_or_sign).filter(word => not word.is_empty()).join(" ")
 }
 
-// Folding takes some letters apart, such as ŉ, and the apostrophe that comes out has to be plain
-// too.
-fn without_case(text: Str) -> Text {
-  if text.is_ascii() { text.lower_ascii() } else { typing.normalize(unicode.name_key(text)) }
+fn plain_letters(text: Str) -> Text {
+  if text.is_ascii() { return text.lower_ascii() }
+
+  // text_search.fold only knows the commoner capitals and accents.
+  text_search.fold(with_plain_apostrophes(unicode.fold_full(without_loose_accents(text))))
 }
 
-// text_search.fold drops the accents that are one character with their letter, but few others.
-fn without_accents(text: Str) -> Text { unicode.split_where(text, is_accent).join("") }
+// Folding case takes ŉ and ẚ apart, and the apostrophes that come out have to be plain too.
+fn with_plain_apostrophes(folded: Str) -> Text { folded.replace("ʼ", "'").replace("ʾ", "'") }
+
+// Leaves the accents that are one character with their letter, as in é.
+fn without_loose_accents(text: Str) -> Text { unicode.split_where(text, is_accent).join("") }
 
 const diacritics = unicode.property_ranges("Diacritic") else panic("Unicode has this property")
 const viramas = unicode.property_ranges("Grapheme_Link") else panic("Unicode has this property")
