@@ -272,6 +272,12 @@ fn shelf_of(entries: [Entry], names: [Name?]) -> List<Shelved> {
 
   var shelf = List<Shelved>()
   for at, entry in entries {
+    invariant every done in 0..at {
+      if entries[done].number.mark is some(mark) and names[done] is some(name) {
+        any book in shelf { book.name == name and book.mark == mark }
+      }
+    }
+
     if entry.number.mark is some(mark) and names[at] is some(name) {
       shelf.push(Shelved { name, mark, line_number: entry.line_number })
     }

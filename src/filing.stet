@@ -40,13 +40,13 @@ pub data Title { author: Author?, spelling: Text }
 pub data Card { title: Title, words: Text }
 
 pub fn card_of(typed_author: Str, typed_title: Str) -> Card {
-  claim result.title.author == author_of(typed_author)
+  (spelling, words) = spelling_and_words(typed_title)
+  Card { title: Title { author: author_of(typed_author), spelling }, words }
+}
 
+pub fn spelling_and_words(typed_title: Str) -> (Text, Text) {
   title = typing.normalize(typed_title)
-  Card {
-    title: Title { author: author_of(typed_author), spelling: spelling_of(title) },
-    words: key(without_article(title)),
-  }
+  (spelling_of(title), key(without_article(title)))
 }
 
 pub fn Card.without_author(self) -> Title { Title { author: none, spelling: @title.spelling } }

@@ -155,21 +155,33 @@ pub spec fn name_of(book: Entry, subject: [Entry]) -> Name? {
 }
 
 pub spec fn earliest_name(title: Title, cards: [Card]) -> Name? {
-  cards.filter(card => card.title == title).filter_map(card => card.name()).min()
+  earliest_of(cards.map(card => if card.title == title { card.name() } else { none }))
 }
 
-// A title with no author files with the same title by an author who's named for it, if there is
-// one.
+// A title with no author files with the same title by an author who's named for it, if any.
 pub spec fn namesake_name(title: Title, cards: [Card]) -> Name? {
-  cards
-    .filter(card => card.without_author() == title)
-    .filter_map(card => earliest_name(card.by_namesake(), cards))
-    .min()
+  earliest_of(cards.map(card => namesake_for(title, card, cards)))
+}
+
+pub spec fn namesake_for(title: Title, card: Card, cards: [Card]) -> Name? {
+  if card.without_author() == title { earliest_name(card.by_namesake(), cards) } else { none }
+}
+
+pub spec fn earliest_of(names: [Name?]) -> Name? {
+  claim result is none or names.has(result)
+  claim every other in names {
+    if other is some(name) { result is some(first) and first <= name }
+  }
+
+  last = names.last() else return none
+  before = earliest_of(names[..names.size - 1]) else return last
+  if last is some(name) and name < before { name } else { before }
 }
 
 pub spec fn card_of(book: Entry) -> Card {
   opaque
-  filing.card_of(book.author, book.title)
+  (spelling, words) = filing.spelling_and_words(book.title)
+  Card { title: Title { author: author_of(book), spelling }, words }
 }
 
 pub spec fn author_of(book: Entry) -> Author? {

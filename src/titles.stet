@@ -7,6 +7,7 @@ fn names_in(subject: [Entry]) -> List<Name?> {
   claim are_names_for(result, subject)
 
   cards = subject.map(book => filing.card_of(book.author, book.title))
+  prove cards == subject.map(card_of)
   earliest = earliest_names(cards)
   namesakes = namesake_names(cards, earliest)
   cards.map(card => namesakes.get(card.title) else earliest.get(card.title))
@@ -16,7 +17,9 @@ fn earliest_names(cards: [Card]) -> Map<Title, Name> {
   claim every title: Title { result.get(title) == earliest_name(title, cards) }
 
   var earliest = Map<Title, Name>()
-  for card in cards {
+  for at, card in cards {
+    invariant every title: Title { earliest.get(title) == earliest_name(title, cards[..at]) }
+
     if card.name() is some(name) { keep_earlier(edit earliest, card.title, name) }
   }
 
@@ -31,7 +34,11 @@ fn namesake_names(cards: [Card], earliest: Map<Title, Name>) -> Map<Title, Name>
   var names = Map<Title, Name>()
   if cards.all(card => card.title.author is not none) { return names }
 
-  for card in cards {
+  for at, card in cards {
+    invariant every title: Title {
+      names.get(title) == earliest_of(cards[..at].map(done => namesake_for(title, done, cards)))
+    }
+
     if earliest.get(card.by_namesake()) is some(name) {
       keep_earlier(edit names, card.without_author(), name)
     }

@@ -144,7 +144,24 @@ proof fn same_offer(
       and name_of(book, subject) == name_of(other, subject)
       and offers.has(book.line_number)
       and offers.has(other.line_number) {
+    files_under_author(book, subject)
+    files_under_author(other, subject)
     prove author_of(book) == author_of(other)
+  }
+}
+
+// No other spelling of its title takes a book away from its author's.
+proof fn files_under_author(book: Entry, subject: [Entry]) {
+  claim if name_of(book, subject) is some(name) and author_of(book) is some(author) {
+    name.is_under(author)
+  }
+
+  title = card_of(book).title
+  cards = subject.map(card_of)
+  prove title.author == author_of(book)
+  if title.author is some(author) {
+    prove namesake_name(title, cards) is none
+    prove if earliest_name(title, cards) is some(name) { name.is_under(author) }
   }
 }
 
