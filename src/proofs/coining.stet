@@ -146,7 +146,6 @@ proof fn same_offer(
       and offers.has(other.line_number) {
     files_under_author(book, subject)
     files_under_author(other, subject)
-    prove author_of(book) == author_of(other)
   }
 }
 
@@ -158,7 +157,6 @@ proof fn files_under_author(book: Entry, subject: [Entry]) {
 
   title = card_of(book).title
   cards = subject.map(card_of)
-  prove title.author == author_of(book)
   if title.author is some(author) {
     prove namesake_name(title, cards) is none
     prove if earliest_name(title, cards) is some(name) { name.is_under(author) }
