@@ -48,6 +48,11 @@ sed 's/^K 100 [A-Z][0-9]* /L 100 ? /' second | cat second - | "$PROGRAM" coin | 
 awk -F '|' '!seen[$2]++' second | sed 's/^K/L/' > first_titles
 awk -F '|' '!seen[$2]++' third | cmp - first_titles
 
+# Each title gets another copy, with a space that would file it elsewhere, and they share its mark.
+sed "s/Tale /Tale'/" marked > joined
+sed "s/Tale /Tale ’ /" new | cat joined - | "$PROGRAM" coin | cut -d '|' -f 1 > copies
+cat marked marked | cut -d '|' -f 1 | cmp - copies
+
 # A list that couldn't be written in full mustn't pass for a sorted one.
 if [ -c /dev/full ]; then
   status=0
