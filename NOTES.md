@@ -1,7 +1,12 @@
 # Notes
 
 ## Open questions about the spec
-None.
+- **Should a space beside an apostrophe make a second author?** The ticket only speaks of titles, so
+  `O' Brien` still files apart from `O'Brien`, and their volumes get different marks.
+- **Should a new volume's spelling move a title that has its mark?** We assume so, as the ticket says
+  "earliest". With Labor at M3 and L'Eau at M4, a new `L' Eau` gets M4, but the title now files before
+  Labor, as if misfiled. So Lions, which only has to follow Labor, gets M35, and there's no room for
+  a title between those two.
 
 ## Rules that must always hold
 1. Digits in subject numbers and author marks sort as decimal fractions, and volumes as whole
@@ -10,7 +15,8 @@ None.
    brackets.
 3. The moves put a box in order, and no fewer moves would.
 4. A new mark falls strictly between its alphabetical neighbors, and is no other title's mark in its
-   collection and subject. That goes for a borrowed mark too.
+   collection and subject. That goes for a borrowed mark too, and whatever accents or capitals their
+   names have.
 5. Coining a mark never renumbers a book.
 6. Each distinct call number fits exactly one box label, and each book fits its own box's.
 7. A new or shifted border can't be cut shorter and still tell its box from the one before. With
@@ -21,6 +27,7 @@ None.
    room, no label changes.
 10. Following a repacking's moves gives each box the books that `sort` prints for it, in order.
 11. A list in which no new book has a mark to borrow is coined just as if marks were never lent.
+12. Volumes and copies of one title share its mark, in whichever of the ways below it's typed.
 
 ## Other rules that a user would notice
 Call numbers and lists:

@@ -51,6 +51,10 @@ book out of alphabetical order, one is coined as usual. NOTES.md has the details
     $ echo 'J 398.2 ? | Mbiti, Joy | Hare and Hyena' | cat example.txt - | tmp/bookbox coin | grep Hare
     J 398.2 M42 | Mbiti, Joy | Hare and Hyena
 
+Volumes and copies share their title's mark. Case doesn't count, and nor do spaces beside punctuation
+or the signs that word processors swap, so `L' Afrique — “Lions”` is `L'afrique--"lions"`. Accents
+and other punctuation do make a second title.
+
 **moves** lists the fewest books to move in each box. Make the moves in the order given.
 
     $ tmp/bookbox moves tmp/marked.txt
@@ -130,6 +134,9 @@ rules in NOTES.md.
   order, no box is empty or too full, and copies share a box. The list is then refused exactly when a
   call number has more copies than a box holds. That new boxes are as full as they can be is only
   tested.
+- **Books in brackets (2).** `sort`, `moves`, `ranges` and `spines` never read a list in which a line
+  begins with `[`, a call number and `|`. That `coin` refuses it too, and LABELS such a name, is only
+  tested.
 - **Moves (3).** Making the planned moves, one after another, puts the box in order, and no shorter
   list of moves does.
 - **New marks (4).** A new title's mark, borrowed or not, is strictly between the marks of its
@@ -138,6 +145,10 @@ rules in NOTES.md.
   share their title's mark, the lowest if it has several. A list is only refused if a new book has no
   title, no letter to file under, or no room for a mark of that letter. Which mark is coined, of
   those that fit, is only tested, and that includes its letter.
+- **One title, one place (12).** Given which spellings are one title, and where each would file alone,
+  the title files at the earliest in its collection and subject, and the rules above take its books as
+  one. The exception is a title with no author that counts as a copy of one with an author, as
+  NOTES.md describes, which files with that one.
 - **Borrowed marks (4, 11).** A new book whose author has no marked book in its collection and
   subject gets the author's lowest mark in the list. Only marks with the author's letter and a digit
   other than 0 count. The one exception is where that mark would break the rules for new marks, given
@@ -174,10 +185,9 @@ The proofs leave out these jobs, which are only tested:
 - **Reading.** What a call number or a label is read as, and which lists and labels can't be read.
   What's said above about refusals is about those that can.
 - **Headings.** Which box a book is listed under, as it's read and as it's printed. To the proofs, a
-  book is any line that isn't blank and doesn't begin with `[`. A line that's wholly in brackets is a
-  heading, even if it looks like a book. That no book hides behind a stray line break is only tested.
-- **Filing.** Alphabetical order itself, and which spellings are one title or one author. REVIEWS.md
-  has spellings of one title that are taken for two.
+  book is any line that isn't blank and doesn't begin with `[`. That no book hides behind a stray line
+  break is only tested.
+- **Filing.** Alphabetical order itself, and which spellings are one title or one author.
 - **Printing.** The text of range labels, including their borders, and of moves, spines and messages.
 - **The command line.** That each command and option runs the right code, and the exit codes.
 
@@ -186,7 +196,8 @@ The proofs cover runs that finish, and don't rule out a crash.
 The tests generate whole lists. They compare what `sort` prints with a plain version, follow the
 printed moves and compare their number with a search, check every new mark and each refusal for lack
 of room, and read printed range labels back and cut them shorter. Others type each name in two
-ways, and expect it to file the same. Borrowing is compared with a model that writes the borrowed
-marks in, and then coins each subject alone. With `--labels`, all three commands are compared with a
-model that tries every packing. One script takes 150,000 books through every command and offers their
-marks to as many more, and another repacks 10,000 in 250 labeled boxes.
+ways, and expect it to file the same. They try every letter in both cases, every accent in Unicode's
+blocks of them, and titles with any spaces beside their signs. Borrowing is compared with a model that
+writes the borrowed marks in, and then coins each subject alone. With `--labels`, all three commands
+are compared with a model that tries every packing. One script takes 150,000 books through every
+command and offers their marks to as many more, and another repacks 10,000 in 250 labeled boxes.

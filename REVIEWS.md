@@ -1,5 +1,8 @@
 # Reviews
 
+The three bugs below have been fixed since. So have the first review's cases 3 and 4, except that a `|`
+after a title still makes a second one.
+
 ## 2027-01-07, of f288ed0
 
 One small bug, in `coin`. None was found in `sort`, `moves`, `ranges` or `spines`.
