@@ -1,13 +1,5 @@
 # Notes
 
-## Open questions about the spec
-- **Should a space beside an apostrophe make a second author?** The ticket only speaks of titles, so
-  `O' Brien` still files apart from `O'Brien`, and their volumes get different marks.
-- **Should a new volume's spelling move a title that has its mark?** We assume so, as the ticket says
-  "earliest". With Labor at M3 and L'Eau at M4, a new `L' Eau` gets M4, but the title now files before
-  Labor, as if misfiled. So Lions, which only has to follow Labor, gets M35, and there's no room for
-  a title between those two.
-
 ## Rules that must always hold
 1. Digits in subject numbers and author marks sort as decimal fractions, and volumes as whole
    numbers.
@@ -103,7 +95,7 @@ Marks:
   `--`. In a box's name, they all differ.
 - A space beside punctuation never makes a second title, but it can change where one files, as in
   "L' Afrique" or "A -Z". A title then files at the earliest of its spellings in its collection and
-  subject, marked or new, leaving out any that file under no letter.
+  subject, even a new volume's, leaving out any that file under no letter.
 - A new book needs a title, and has to file under a letter from A to Z. A marked book that doesn't
   file under one, such as Мули or Þór, doesn't hold up coining. It's nobody's neighbor, so a new mark
   may be on its wrong side, but its own mark is never given out.
@@ -117,7 +109,8 @@ Marks:
 Borrowed marks:
 - A new title whose author has no marked book in its collection and subject borrows the author's mark
   from any other, wherever it's listed. It's printed as any new mark is, and no volume comes with it.
-- Two authors are the same if they file the same. A book with no author neither borrows nor lends.
+- Two authors are the same if they file the same, so `O' Brien` and `O'Brien` are two. A book with no
+  author neither borrows nor lends.
 - Only marks that the list had before the run are lent, and only those that are the letter that the
   author files under and at least one digit, not counting idle zeros. Of those, the lowest is lent.
 - If that mark is on the wrong side of a neighbor in the new subject, or is another title's there, the
