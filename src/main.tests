@@ -39,6 +39,35 @@ test "sort orders each box, and keeps each line as it was written" with scenario
   })
 }
 
+test "sort takes a list from Windows, with loose books and an empty box" with scenarios {
+  lines = [
+    "\u{feff}J 100 A2",
+    "910 B3",
+    "[ Red ]",
+    "J 599.63 M42 v.10",
+    "j 599.630 m420 | Mbiti, Joy | Zebra copy",
+    "J 599.63 M42 v.2",
+    "J 599.63 M42 | Mbiti, Joy | Ant copy",
+    "J 599.63 M419",
+    "[Spare]",
+  ]
+  with_tool(() => {
+    expect run_command("sort", input: lines.join("\r\n")) == printed([
+      "910 B3",
+      "J 100 A2",
+      "",
+      "[Red]",
+      "J 599.63 M419",
+      "j 599.630 m420 | Mbiti, Joy | Zebra copy",
+      "J 599.63 M42 | Mbiti, Joy | Ant copy",
+      "J 599.63 M42 v.2",
+      "J 599.63 M42 v.10",
+      "",
+      "[Spare]",
+    ])
+  })
+}
+
 test "sort --per-box fills new boxes, and keeps copies together" with scenarios {
   input = "[Red]\n300 C3\n200 B2\n[Blue]\n100 A1\n200 B20\n400 D4"
   with_tool(() => {
@@ -48,6 +77,16 @@ test "sort --per-box fills new boxes, and keeps copies together" with scenarios 
     expect run_command("sort --per-box 1", input: input)
       == refused("line 6: 200 B2 has more copies than fit in a box of 1")
     expect run_command("sort --per-box 0", input: input).exit_code == 2
+  })
+}
+
+test "sort --per-box closes a box early rather than part copies" with scenarios {
+  with_tool(() => {
+    write_file("list.txt", "[Red]\n700 D4\n300 C30\n100 A1\n[Blue]\nREF 030 W6\n200 B2\n300 C3\n")
+    expect run_command("sort --per-box 3 list.txt") == printed([
+      "[Box 1]", "100 A1", "200 B2", "", "[Box 2]", "300 C30", "300 C3", "700 D4", "", "[Box 3]",
+      "REF 030 W6",
+    ])
   })
 }
 
@@ -114,6 +153,19 @@ test "moves says where each stray book goes" with scenarios {
       "  put 020 Z9 (line 6) first",
       "  put 599.7 A1 (line 2) right after 599.63 M5 (line 5)",
       "Box 2: in order",
+    ])
+  })
+}
+
+test "moves reports on loose books and on an empty box" with scenarios {
+  input = "100 A1\n[Red]\n900 Z1\n300 C3\n400 D4\n500 E5\n200 B2\n950 Z2\n[Spare]\n"
+  with_tool(() => {
+    expect run_command("moves", input: input) == printed([
+      "Unnamed box: in order",
+      "Red: move 2 of 6 books",
+      "  put 200 B2 (line 7) first",
+      "  put 900 Z1 (line 3) right after 500 E5 (line 6)",
+      "Spare: in order",
     ])
   })
 }
@@ -388,6 +440,41 @@ test "coin keeps volumes together, whatever spaces are beside their punctuation"
   })
 }
 
+test "a space beside an apostrophe makes a second author, but not a second title" with scenarios {
+  input = """
+    916 M5 | Mbiti, Joy | Labor
+    916 ? v.1 | Mbiti, Joy | L'Eau
+    916 ? v.2 | Mbiti, Joy | L' Eau
+    823 O4 | O'Brien, Pat | Rain
+    823 ? | O' Brien, Pat | Rain
+    637 M6 | Milk | Milk
+    637 ? | | Milk
+    """
+  with_tool(() => {
+    expect run_command("coin", input: input) == printed([
+      "916 M5 | Mbiti, Joy | Labor",
+      "916 M35 v.1 | Mbiti, Joy | L'Eau",
+      "916 M35 v.2 | Mbiti, Joy | L' Eau",
+      "823 O4 | O'Brien, Pat | Rain",
+      "823 O23 | O' Brien, Pat | Rain",
+      "637 M6 | Milk | Milk",
+      "637 M6 | | Milk",
+    ])
+  })
+}
+
+test "coin refuses a title that belongs between two books with one mark" with scenarios {
+  input = """
+    599 M4 | Mbiti, Joy | Ants
+    599 M4 | Mbiti, Joy | Zebras
+    599 ? | Mbiti, Joy | Lions
+    """
+  with_tool(() => {
+    expect run_command("coin", input: input)
+      == refused("line 3: no mark that begins with M fits after M4 (line 1) and before M4 (line 2)")
+  })
+}
+
 test "spines draws each call number as the list spells it" with scenarios {
   input =
     "[One]\nJ 599.63 M42 v.2 | Mwangi\n636.29508967 K50\n[Spare]\n[Two]\n" + "910 B3\n".repeat(7)
@@ -414,6 +501,28 @@ test "spines draws each call number as the list spells it" with scenarios {
   })
 }
 
+test "spines keeps a call number's case and idle zeros" with scenarios {
+  input =
+    "[Red]\nj 599.630 m42 v.02 | Mbiti, Joy | Camels\n636.2950896 K5\n[Spare]\n[Blue]\n910 B3\n"
+  with_tool(() => {
+    expect run_command("spines", input: input) == printed([
+      "Red",
+      "+-----------+-------------+",
+      "| j         | 636.2950896 |",
+      "| 599.630   | K5          |",
+      "| m42       |             |",
+      "| v.02      |             |",
+      "+-----------+-------------+",
+      "",
+      "Blue",
+      "+-----------+",
+      "| 910       |",
+      "| B3        |",
+      "+-----------+",
+    ])
+  })
+}
+
 test "ranges labels each box that has books" with scenarios {
   input = "[One]\nJ 599.5 K3\n020 A1\n[Spare]\n[Two]\nJ 636 B2\nJ 599.63 M42\n[Three]\nREF 030 W6"
   with_tool(() => {
@@ -424,6 +533,37 @@ test "ranges labels each box that has books" with scenarios {
       "Three: from REF",
     ])
     expect run_command("ranges list") == printed(["Unnamed box: all call numbers"])
+  })
+}
+
+test "ranges cuts each border short, and passes over spares at either end" with scenarios {
+  input = """
+    [Spare 1]
+    [A]
+    910 B3
+    [B]
+    J 599.5 K3
+    J 020 A1
+    [Spare 2]
+    [C]
+    J 599.638 M419
+    [D]
+    J 599.638 M425 v.2
+    [E]
+    J 599.638 M425 v.10
+    [Spare 3]
+    """
+  with_tool(() => {
+    expect run_command("ranges", input: input) == printed([
+      "Spare 1: empty",
+      "A: before J",
+      "B: from J, before J 599.6",
+      "Spare 2: empty",
+      "C: from J 599.6, before J 599.638 M42",
+      "D: from J 599.638 M42, before J 599.638 M425 v.10",
+      "E: from J 599.638 M425 v.10",
+      "Spare 3: empty",
+    ])
   })
 }
 
@@ -603,8 +743,10 @@ test "books that can't fit the labeled boxes are refused" with scenarios {
 
 test "moves and ranges only take --per-box with --labels" with scenarios {
   with_tool(() => {
-    expect run_command("{each("moves", "ranges")} list --per-box 2")
-      == CommandResult { exit_code: 2, stderr: "bookbox: --per-box needs --labels (see --help)\n" }
+    expect run_command(
+      "{each("moves", "ranges")} {each("list ", "")}--per-box 2",
+      input: "100 A1\n",
+    ) == CommandResult { exit_code: 2, stderr: "bookbox: --per-box needs --labels (see --help)\n" }
   })
 }
 
