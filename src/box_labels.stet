@@ -3,48 +3,10 @@
 //     Box 1: before J 599.63 M43
 //     Box 2: empty
 //     Box 3: from J 599.63 M43
+import ./borders { Border, Place, is_below, open_end, open_start }
 import ./call_number { CallNumber }
 import ./packing_list { Refusal }
-import ./ranges
 import ./typing
-
-// A place among all the call numbers: before them all, just before one, or after them all.
-pub type Place = bottom | at(CallNumber) | top
-
-pub fn Place.is_before(self, other: Place) -> Bool {
-  match (self, other) {
-    (:top, _) | (_, :bottom) => false
-    (:at(low), :at(high)) => low < high
-    else => true
-  }
-}
-
-pub fn Place.follows(self, number: CallNumber) -> Bool {
-  match self {
-    :bottom => false
-    :at(border) => number < border
-    :top => true
-  }
-}
-
-// `written` is how the label spells the border, or none if it leaves that end of its range open.
-pub data Border { place: Place, written: Text? }
-
-// Returns the border that `ranges` would print between two books.
-pub fn border_between(last: CallNumber, first: CallNumber) -> Border {
-  require last < first
-  claim result.place is :at(border) and is_shortest_between(border, last, first)
-
-  boundary = ranges.boundary(last, first)
-  Border { place: :at(boundary), written: ranges.boundary_text(boundary) }
-}
-
-// True if the border is the shortest beginning of `first` that comes after `last`.
-pub spec fn is_shortest_between(border: CallNumber, last: CallNumber, first: CallNumber) -> Bool {
-  last < border <= first and ranges.begins_with(first, border) and every other: CallNumber {
-    if ranges.begins_with(first, other) and last < other { ranges.begins_with(other, border) }
-  }
-}
 
 // Each box starts where the one before it ends. A spare ends there too, so nothing fits it.
 pub data BoxLabel { name: Text, start: Border, end: Border }
@@ -60,11 +22,16 @@ pub fn BoxLabel.is_same_as(self, other: BoxLabel) -> Bool {
 }
 
 pub fn BoxLabel.wording(self) -> Text {
-  if @is_spare() { "empty" } else { ranges.wording(@start.written, @end.written) }
+  if @is_spare() { "empty" } else { range_text(@start, @end) }
 }
 
-pub spec fn is_below(number: CallNumber, place: Place) -> Bool {
-  place is :top or (place is :at(border) and number < border)
+fn range_text(start: Border, end: Border) -> Text {
+  match (start.written, end.written) {
+    (none, none) => "all call numbers"
+    (none, some(high)) => "before {high}"
+    (some(low), some(high)) => "from {low}, before {high}"
+    (some(low), none) => "from {low}"
+  }
 }
 
 pub spec fn fits(number: CallNumber, label: BoxLabel) -> Bool {
@@ -115,11 +82,28 @@ pub fn box_for(labels: [BoxLabel], number: CallNumber) -> Size {
 }
 
 pub fn format(labels: [BoxLabel]) -> Text {
-  labels.map(label => "{label.name}: {label.wording()}\n").join("")
+  claim result == lines_for(labels)
+
+  var text = ""
+  for at, label in labels {
+    invariant text == lines_for(labels[..at])
+
+    text.add("{label.name}: {label.wording()}\n")
+  }
+
+  text
 }
 
-const open_start = Border { place: :bottom, written: none }
-const open_end = Border { place: :top, written: none }
+// A line for each label, in order, with its own box's name.
+pub spec fn lines_for(labels: [BoxLabel]) -> [u8] {
+  label = labels.last() else return []
+  lines_for(labels[..labels.size - 1])
+    + if label.start.place == label.end.place {
+      "{label.name}: empty\n"
+    } else {
+      "{label.name}: {range_text(label.start, label.end)}\n"
+    }
+}
 
 pub fn parse(text: Str) -> List<BoxLabel> {
   claim if succeeds {
@@ -151,7 +135,7 @@ pub fn parse(text: Str) -> List<BoxLabel> {
   }
 
   if reached.place != :top {
-    rest = ranges.wording(reached.written, none)
+    rest = range_text(reached, open_end)
     fail Refusal { line_number: last_line, reason: "no label covers the range \"{rest}\"" }
   }
 
@@ -186,7 +170,7 @@ fn parse_line(line: Str, reached: Border) -> BoxLabel {
   if not start.place.is_before(end.place) { fail Mistake.backward }
 
   // Nothing comes before the least call number, so the first range may start from it.
-  if reached.place == :bottom and start.place == :at(ranges.least_number) { start.place = :bottom }
+  if reached.place == :bottom and start.place == :at(borders.least_number) { start.place = :bottom }
   if reached.place.is_before(start.place) { fail Mistake.gap }
   if reached.place != start.place { fail Mistake.overlap }
 
@@ -207,6 +191,5 @@ fn parse_border(keyword: Str, text: Str) -> Border {
   words = text.words().list()
   if words.first() != keyword { fail Mistake.not_a_label }
 
-  number = ranges.parse_boundary(words[1..]) else fail Mistake.bad_border
-  Border { place: :at(number), written: words[1..].join(" ") }
+  borders.parse(words[1..]) else fail Mistake.bad_border
 }

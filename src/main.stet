@@ -6,6 +6,7 @@ import system
 import ./box_labels { BoxLabel }
 import ./coining
 import ./packing_list
+import ./ranges
 import ./repacking
 import ./report
 import ./sorting
@@ -53,7 +54,7 @@ fn Command.run(self, list: Str, labels: List<BoxLabel>?) -> Text {
   match (self, labels) {
     (:sort(_, options), none) => sorting.sort_list(list, options.per_box)
     (:moves(_, _), none) => report.moves_for(packing_list.parse(list))
-    (:ranges(_, _), none) => report.ranges_for(packing_list.parse(list))
+    (:ranges(_, _), none) => box_labels.format(ranges.labels(packing_list.parse(list)))
     (:coin(_), _) => coining.coin(list)
     (:spines(_), _) => spines.sheet(packing_list.parse(list))
     (:sort(_, options), some(present)) => {

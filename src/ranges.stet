@@ -1,73 +1,103 @@
-// Range labels for boxes. Each label ends just where the next begins, so there's a box for every
-// call number, including those of books that haven't been bought yet.
-import ./call_number { CallNumber, Mark, Subject, no_volume }
-import ./fraction
+// Makes new labels for boxes, from the books that are in them. Each label ends just where the next
+// begins, so there's a box for every call number, including those of books that haven't been bought
+// yet.
+import ./borders { Border, is_below, open_end, open_start }
+import ./box_labels { BoxLabel, are_joined, are_joined_up_to, fits }
+import ./call_number { CallNumber }
 import ./packing_list { Book, BookBox, Refusal }
 
-// The first box has no `start`, and the last has no `end`.
-pub data Label { start: CallNumber?, end: CallNumber? }
-
-pub spec fn fits(number: CallNumber, label: Label) -> Bool {
-  (if label.start is some(start) { start <= number } else { true })
-    and if label.end is some(end) { number < end } else { true }
-}
-
-// Returns a label for each box. The books needn't be in order inside their boxes.
-pub fn labels(boxes: [BookBox]) -> List<Label> {
-  require every box in boxes { box.books.size > 0 }
-  claim succeeds == every at in 1..boxes.size { comes_before(boxes[at - 1], boxes[at]) }
-  claim if succeeds {
-    result.size == boxes.size and every at, box in boxes {
-      every book in box.books { fits(book.number, result[at]) }
+// Returns a label for each box. The books needn't be in order inside their boxes. An empty box is a
+// spare, so that its neighbors' labels still meet.
+pub fn labels(boxes: [BookBox]) -> List<BoxLabel> {
+  claim succeeds == every left in 0..boxes.size {
+    every right in 0..boxes.size {
+      if are_neighbors(boxes, left, right) { comes_before(boxes[left], boxes[right]) }
     }
   }
 
-  claim if succeeds and boxes.size > 0 {
-    every number: CallNumber { result.count(label => fits(number, label)) == 1 }
-  }
-
-  // A label has no limits but the shortest boundaries between its box and the boxes beside it.
   claim if succeeds {
-    every at, label in result {
-      (if label.start is some(start) {
-        at > 0 and is_shortest(start, boxes[at - 1], boxes[at])
-      } else {
-        at == 0
-      }) and label.end == result.get(at + 1)?.start
-    }
+    result.size == boxes.size and every at, label in result { is_label_for(label, boxes, at) }
   }
 
-  var labels = List<Label>(), start: CallNumber? = none
+  claim if succeeds and not are_empty(boxes, 0, boxes.size) {
+    are_joined(result)
+      and every number: CallNumber { result.count(label => fits(number, label)) == 1 }
+  }
+
+  var labels = List<BoxLabel>(), start = open_start
+  labels.reserve(boxes.size)
   for at, box in boxes {
-    invariant labels.size == at and (start is none) == (at == 0 or at == boxes.size)
-    invariant every before in 1..min(at + 1, boxes.size) {
-      comes_before(boxes[before - 1], boxes[before])
+    invariant labels.size == at and are_joined_up_to(labels, start.place)
+    invariant every done, label in labels { is_label_for(label, boxes, done) }
+    invariant every left in 0..at {
+      every right in 0..boxes.size {
+        if are_neighbors(boxes, left, right) { comes_before(boxes[left], boxes[right]) }
+      }
     }
 
-    invariant if start is some(least) {
-      every book in boxes[at].books { least <= book.number }
+    // `start` is where the next box that has books starts, or the top if the last has gone by.
+    invariant if are_empty(boxes, 0, at) { start == open_start }
+    invariant if are_empty(boxes, at, boxes.size) and not are_empty(boxes, 0, at) {
+      start == open_end
     }
 
-    invariant every number: CallNumber {
-      labels.count(label => fits(number, label))
-        == if at > 0 and fits(number, Label { start: none, end: start }) { 1 } else { 0 }
+    invariant every next in at..boxes.size {
+      if boxes[next].books.size > 0 and are_empty(boxes, at, next) {
+        is_start_of(start, boxes, next)
+          and every book in boxes[next].books { not is_below(book.number, start.place) }
+      }
     }
 
-    invariant if start is some(least) { is_shortest(least, boxes[at - 1], boxes[at]) }
-    invariant every before, label in labels {
-      (if label.start is some(least) {
-        before > 0 and is_shortest(least, boxes[before - 1], boxes[before])
-      } else {
-        before == 0
-      }) and label.end == if before + 1 < at { labels[before + 1].start } else { start }
+    if box.books.is_empty() {
+      labels.push(BoxLabel { name: box.title(), start, end: start })
+    } else {
+      end = end_of(boxes, at)
+      labels.push(BoxLabel { name: box.title(), start: replace(edit start, end), end })
     }
+  }
 
-    end: CallNumber? = if boxes.get(at + 1) is some(next) { divide(box, next) } else { none }
-    labels.push(Label { start, end })
-    start = end
+  proof if not are_empty(boxes, 0, boxes.size) {
+    prove every number: CallNumber { labels.count(label => fits(number, label)) == 1 } by {
+      box_labels.fits_exactly_one(labels, number)
+    }
   }
 
   labels
+}
+
+// Returns where the label of a box that has books ends.
+fn end_of(boxes: [BookBox], at: Size) -> Border {
+  proved require at < boxes.size, boxes[at].books.size > 0
+  claim succeeds == every right in 0..boxes.size {
+    if are_neighbors(boxes, at, right) { comes_before(boxes[at], boxes[right]) }
+  }
+
+  claim if succeeds {
+    is_end_of(result, boxes, at)
+      and every book in boxes[at].books { is_below(book.number, result.place) }
+  }
+
+  for next in at + 1..boxes.size {
+    invariant are_empty(boxes, at + 1, next)
+
+    if not boxes[next].books.is_empty() { return divide(boxes[at], boxes[next]) }
+  }
+
+  open_end
+}
+
+pub spec fn are_empty(boxes: [BookBox], from: Int, to: Int) -> Bool {
+  every at, box in boxes {
+    if from <= at < to { box.books.size == 0 }
+  }
+}
+
+// True if both boxes have books, and all those between them are empty.
+pub spec fn are_neighbors(boxes: [BookBox], left: Int, right: Int) -> Bool {
+  0 <= left < right < boxes.size
+    and boxes[left].books.size > 0
+    and boxes[right].books.size > 0
+    and are_empty(boxes, left + 1, right)
 }
 
 pub spec fn comes_before(left: BookBox, right: BookBox) -> Bool {
@@ -76,32 +106,48 @@ pub spec fn comes_before(left: BookBox, right: BookBox) -> Bool {
   }
 }
 
-// True if `boundary` is a beginning of the first call number in `right`, and cutting it any shorter
-// would no longer keep out every book in `left`.
-pub spec fn is_shortest(boundary: CallNumber, left: BookBox, right: BookBox) -> Bool {
-  (any first in right.books {
-    begins_with(first.number, boundary)
-      and every book in right.books { first.number <= book.number }
-  })
-    and every cut: CallNumber {
-      if begins_with(boundary, cut) and cut != boundary {
-        any book in left.books { cut <= book.number }
-      }
+// The box's books fit the label, which has no limits but the shortest borders with its neighbors.
+pub spec fn is_label_for(label: BoxLabel, boxes: [BookBox], at: Int) -> Bool {
+  box = boxes.get(at) else return false
+  label.name == box.title()
+    and (label.start.place == label.end.place) == (box.books.size == 0)
+    and (every book in box.books { fits(book.number, label) })
+    and if box.books.size > 0 {
+      is_start_of(label.start, boxes, at) and is_end_of(label.end, boxes, at)
     }
 }
 
-fn divide(left: BookBox, right: BookBox) -> CallNumber {
+pub spec fn is_start_of(border: Border, boxes: [BookBox], at: Int) -> Bool {
+  (if are_empty(boxes, 0, at) { border == open_start }) and every left in 0..at {
+    if are_neighbors(boxes, left, at) { divides(border, boxes[left], boxes[at]) }
+  }
+}
+
+pub spec fn is_end_of(border: Border, boxes: [BookBox], at: Int) -> Bool {
+  (if are_empty(boxes, at + 1, boxes.size) { border == open_end })
+    and every right in 0..boxes.size {
+      if are_neighbors(boxes, at, right) { divides(border, boxes[at], boxes[right]) }
+    }
+}
+
+// True if the border is the shortest between the last book of `left` and the first of `right`.
+pub spec fn divides(border: Border, left: BookBox, right: BookBox) -> Bool {
+  any last in left.books {
+    any first in right.books {
+      borders.is_shortest(border, last.number, first.number)
+        and (every book in left.books { book.number <= last.number })
+        and every book in right.books { first.number <= book.number }
+    }
+  }
+}
+
+fn divide(left: BookBox, right: BookBox) -> Border {
   require left.books.size > 0, right.books.size > 0
   claim succeeds == comes_before(left, right)
-  claim if succeeds {
-    (every book in left.books { book.number < result })
-      and every book in right.books { result <= book.number }
-  }
+  claim if succeeds { divides(result, left, right) }
 
-  claim if succeeds { is_shortest(result, left, right) }
-
-  last = left.books.max_by(book => book.number) else panic("empty boxes get no label")
-  first = right.books.min_by(book => book.number) else panic("empty boxes get no label")
+  last = left.books.max_by(book => book.number) else panic("an empty box has no neighbors")
+  first = right.books.min_by(book => book.number) else panic("an empty box has no neighbors")
   if first.number <= last.number {
     fail Refusal {
       line_number: first.line_number,
@@ -109,109 +155,5 @@ fn divide(left: BookBox, right: BookBox) -> CallNumber {
     }
   }
 
-  boundary(last.number, first.number)
-}
-
-// A boundary is a call number with its end left off. Each missing part has its least value, so the
-// boundary comes before every call number that begins with it.
-const least_subject = Subject { class: 0, decimals: "" }
-const least_mark = Mark { initial: 'A', digits: "" }
-
-pub const least_number = CallNumber {
-  collection: "",
-  subject: least_subject,
-  mark: least_mark,
-  volume: no_volume,
-}
-
-// Returns the shortest beginning of `first` that comes after `last`.
-pub fn boundary(last: CallNumber, first: CallNumber) -> CallNumber {
-  require last < first
-  claim last < result <= first
-  claim begins_with(first, result)
-  claim every other: CallNumber {
-    if begins_with(first, other) and last < other { begins_with(other, result) }
-  }
-
-  bare = CallNumber { ..first, mark: least_mark, volume: no_volume }
-  if last.collection != first.collection {
-    CallNumber { ..bare, subject: least_subject }
-  } else if last.subject.class != first.subject.class {
-    CallNumber { ..bare, subject: Subject { ..first.subject, decimals: "" } }
-  } else if last.subject != first.subject {
-    decimals = fraction.shortest_above(last.subject.decimals, first.subject.decimals)
-    CallNumber { ..bare, subject: Subject { ..first.subject, decimals } }
-  } else if last.mark.initial != first.mark.initial {
-    CallNumber { ..bare, mark: Mark { ..first.mark, digits: "" } }
-  } else if last.mark != first.mark {
-    digits = fraction.shortest_above(last.mark.digits, first.mark.digits)
-    CallNumber { ..bare, mark: Mark { ..first.mark, digits } }
-  } else {
-    first
-  }
-}
-
-// True if `part` is `whole`, or is `whole` cut off after its collection, in its subject's decimals
-// or in its mark.
-pub spec fn begins_with(whole: CallNumber, part: CallNumber) -> Bool {
-  if part.collection != whole.collection { return false }
-  if part.volume != no_volume { return part == whole }
-  if part.mark != least_mark {
-    return part.subject == whole.subject
-      and part.mark.initial == whole.mark.initial
-      and whole.mark.digits.starts_with(part.mark.digits)
-  }
-
-  part.subject == least_subject
-    or (part.subject.class == whole.subject.class
-      and whole.subject.decimals.starts_with(part.subject.decimals))
-}
-
-pub Label is Shown {
-  fn text(self) -> Text {
-    wording(@start.map(start => boundary_text(start)), @end.map(end => boundary_text(end)))
-  }
-}
-
-// What a label says, given the text of its boundaries.
-pub fn wording(start: Text?, end: Text?) -> Text {
-  match (start, end) {
-    (none, none) => "all call numbers"
-    (none, some(high)) => "before {high}"
-    (some(low), some(high)) => "from {low}, before {high}"
-    (some(low), none) => "from {low}"
-  }
-}
-
-// Reads a boundary, and fills in what it leaves off.
-pub fn parse_boundary(words: [Str]) -> CallNumber? {
-  has_collection = (try words.first()).bytes.all(c => c.is_letter())
-  left_off = match words.size - if has_collection { 1 } else { 0 } {
-    0 => "{least_subject} {least_mark}"
-    1 => "{least_mark}"
-    else => ""
-  }
-
-  call_number.parse("{words.join(" ")} {left_off}") catch _ { return none }
-}
-
-pub fn boundary_text(boundary: CallNumber) -> Text {
-  var parts = boundary.parts()
-  if boundary.volume == no_volume and boundary.mark == least_mark {
-    parts.pop()
-    if boundary.subject == least_subject { parts.pop() }
-  }
-
-  parts.join(" ")
-}
-
-// A printed boundary is how the call number that it was cut from begins, and all that it leaves off
-// the boundary is a least mark and a least subject.
-pub proof fn prints_a_beginning(whole: CallNumber, part: CallNumber) {
-  require begins_with(whole, part)
-  claim whole.text().starts_with(boundary_text(part))
-  claim part.text() == boundary_text(part)
-    or part.text() == boundary_text(part) + " A"
-    or part.text() == boundary_text(part) + " 000 A"
-    or part.text() == "000 A"
+  borders.between(last.number, first.number)
 }

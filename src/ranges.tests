@@ -1,62 +1,18 @@
 import ./call_number
 import ./packing_list
-import ./report
+import ./samples { Parts }
 
-fn divider(last: Str, first: Str) -> Text {
-  boundary_text(boundary(call_number.parse(last), call_number.parse(first)))
-}
-
-test "a boundary stops as soon as it tells two books apart" {
-  expect divider("910 B3", "J 599.63 M42") == "J"
-  expect divider("J 910 B3", "REF 030 W6") == "REF"
-  expect divider("J 599.63 M42", "J 612.8 K5") == "J 612"
-  expect divider("J 599.5 M42", "J 599.638 K5") == "J 599.6"
-  expect divider("599.63 K5", "599.63 M42 v.2") == "599.63 M"
-  expect divider("599.63 M419", "599.63 M425 v.2") == "599.63 M42"
-  expect divider("599.63 M42 v.2", "599.63 M42 v.10") == "599.63 M42 v.10"
-  expect divider("599.63 M42", "599.63 M42 v.0") == "599.63 M42 v.0"
-}
-
-test "a boundary never ends in a zero, which would tell nothing apart" {
-  expect divider("599 Z9", "599.0051 A1") == "599.005"
-  expect divider("599 M4", "599 M4023") == "599 M402"
-}
-
-test "a least part is printed if something follows it" {
-  expect divider("000 A", "000 A v.1") == "000 A v.1"
-  expect divider("J 000 A", "J 000 A12") == "J 000 A1"
-}
-
-// Few choices for each part, so that neighbors often share their first parts.
-type Choice = Int where 0 <= it <= 2
-data Parts { collection: Choice, class: Choice, decimals: Choice, mark: Choice, volume: Choice }
-
-fn Parts.number(self) -> CallNumber {
-  collection = ["", "J", "JF"][@collection]
-  subject = ["000", "599", "600"][@class] + ["", ".05", ".051"][@decimals]
-  call_number.parse(
-    "{collection} {subject} {["A", "M4", "M405"][@mark]} {["", "v.2", "v.10"][@volume]}"
-  )
-}
-
-// Reads a printed boundary as a packer would, by filling in what it leaves off.
-fn read_boundary(text: Str) -> CallNumber {
+// Reads a printed border as a packer would, by filling in what it leaves off.
+fn read_border(text: Str) -> CallNumber {
   call_number.parse(text) catch _ {
     call_number.parse("{text} A") catch _ { call_number.parse("{text} 000 A") }
   }
 }
 
-test "a printed boundary reads back as itself" (a: Parts, b: Parts) {
-  if a.number() < b.number() {
-    cut = boundary(a.number(), b.number())
-    expect parse_boundary(boundary_text(cut).words().list()) == cut
-  }
-}
-
 fn fits_printed(number: CallNumber, label: Str) -> Bool {
   label.split_text(", ").all(limit => match limit.cut(' ') {
-    ("from", some(start)) => read_boundary(start) <= number
-    ("before", some(end)) => number < read_boundary(end)
+    ("from", some(start)) => read_border(start) <= number
+    ("before", some(end)) => number < read_border(end)
     else => limit == "all call numbers"
   })
 }
@@ -75,7 +31,7 @@ test "each call number fits exactly one printed label" (
   }
 
   boxes = packing_list.parse(list)
-  printed = labels(boxes).map(label => "{label}")
+  printed = labels(boxes).map(label => label.wording())
   expect printed.count(label => fits_printed(stranger.number(), label)) == 1
   for at, box in boxes {
     for book in box.books {
@@ -86,12 +42,12 @@ test "each call number fits exactly one printed label" (
 
 // A label may stop after any character but those inside a collection, a subject's three digits or
 // a volume.
-fn shorter_cuts(boundary: Str) -> List<Text> {
+fn shorter_cuts(border: Str) -> List<Text> {
   var cuts = List<Text>()
-  for size in 1..boundary.size {
-    cut = boundary[..size]
+  for size in 1..border.size {
+    cut = border[..size]
     word = cut.cut_last(' ').1 else cut
-    is_inside_collection = cut.bytes.all(c => c.is_letter()) and boundary[size] != ' '
+    is_inside_collection = cut.bytes.all(c => c.is_letter()) and border[size] != ' '
     is_inside_class = word.size < 3 and word.bytes.all(c => c.is_digit())
     if not (is_inside_collection
         or is_inside_class
@@ -129,7 +85,7 @@ test "no label that ranges prints can be cut shorter" (books: List<(Parts, Headi
     list.add("[{at}]\n" + box.reversed().map(number => "{number}\n").join(""))
   }
 
-  sheet = report.ranges_for(packing_list.parse(list))
+  sheet = box_labels.format(labels(packing_list.parse(list)))
   expect sheet.lines().size == boxes.size
 
   // The label before has to end where this one starts.
@@ -142,9 +98,9 @@ test "no label that ranges prints can be cut shorter" (books: List<(Parts, Headi
     limits = label.split_text(", ").list()
     start = limits[0].strip_prefix("from ")
     expect start == end and (start is none) == (last is none)
-    if start is some(boundary) and last is some(before) {
-      expect "{first}".starts_with(boundary) and before < read_boundary(boundary)
-      for cut in shorter_cuts(boundary) { expect read_boundary(cut) <= before }
+    if start is some(border) and last is some(before) {
+      expect "{first}".starts_with(border) and before < read_border(border)
+      for cut in shorter_cuts(border) { expect read_border(cut) <= before }
     }
 
     last = boxes[at].last()

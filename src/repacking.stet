@@ -2,7 +2,8 @@
 // full.
 part proofs/repacking
 
-import ./box_labels { Border, BoxLabel, Place, are_joined, fits, is_below, says_the_same }
+import ./borders { Border, Place, is_below }
+import ./box_labels { BoxLabel, are_joined, fits, says_the_same }
 import ./cuts { Shelf, Spot, Stretch }
 import ./packing_list { Book, BookBox, all_books, book_lines, is_printable }
 import ./sorting { Capacity }
@@ -155,7 +156,7 @@ fn border_at(books: [Book], cut: Int, present: Border) -> Border {
 
   if count_before(books, present.place) == cut { return present }
 
-  border = box_labels.border_between(books[cut - 1].number, books[cut].number)
+  border = borders.between(books[cut - 1].number, books[cut].number)
   proof counts_those_below(books, border.place)
   border
 }

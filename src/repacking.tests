@@ -6,7 +6,7 @@ import ./report
 import ./samples { ListedBook, Sample }
 
 // These are in order, each with the lowest rank that doesn't come before it.
-const borders: List<(Text, Int)> = [
+const old_borders: List<(Text, Int)> = [
   ("500", 0),
   ("910 b", 0),
   ("950", 1),
@@ -26,7 +26,7 @@ table shortest_border(last: Int, first: Int) -> Str {
   _ | _ => "J 599.6 M42 v.10"
 }
 
-// The edges between boxes are positions in `borders`, or these for an open end.
+// The edges between boxes are positions in `old_borders`, or these for an open end.
 const open_bottom = -1
 const open_top = 9
 type Edge = Int where open_bottom <= it <= open_top
@@ -34,10 +34,10 @@ type Edges = List<Edge> where it.size <= 5
 type Samples = List<Sample> where it.size <= 4
 type Boxes = List<Samples> where it.size <= 6
 
-fn edge_text(edge: Int) -> Text? { borders.get(edge)?.0 }
+fn edge_text(edge: Int) -> Text? { old_borders.get(edge)?.0 }
 
 fn ranks_below(rank: Int, edge: Int) -> Bool {
-  if borders.get(edge) is some((_, lowest)) { rank < lowest } else { edge == open_top }
+  if old_borders.get(edge) is some((_, lowest)) { rank < lowest } else { edge == open_top }
 }
 
 fn label_text(start: Text?, end: Text?) -> Text {

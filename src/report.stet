@@ -2,7 +2,6 @@
 import ./box_labels { BoxLabel }
 import ./moves
 import ./packing_list { BookBox }
-import ./ranges
 import ./repacking { Listing }
 
 pub fn moves_for(boxes: [BookBox]) -> Text { boxes.map(box => moves_for_box(box, Map())).join("") }
@@ -68,40 +67,4 @@ fn put_in(labels: [BoxLabel], box: Int, gets: [Listing]) -> Text {
     BookBox { name: labels[box].name, books: gets.map(listing => listing.book) },
     sources,
   )
-}
-
-// An empty box gets no range, so that its neighbors' labels still meet.
-pub fn ranges_for(boxes: [BookBox]) -> Text {
-  spec filled = boxes.filter(box => box.books.size > 0)
-  claim succeeds == (ranges.labels(filled) succeeds)
-  claim if succeeds { result == range_lines(boxes, ranges.labels(filled)) }
-
-  labels = ranges.labels(boxes.filter(box => not box.books.is_empty()))
-  var text = "", used = 0
-  for at, box in boxes {
-    invariant used == boxes[..at].count(box => box.books.size > 0)
-    invariant text == range_lines(boxes[..at], labels)
-
-    if box.books.is_empty() {
-      text.add("{box.title()}: empty\n")
-    } else {
-      text.add("{box.title()}: {labels[used]}\n")
-      used += 1
-    }
-  }
-
-  text
-}
-
-// A line for each box, where the nth box that has books gets the nth label.
-spec fn range_lines(boxes: [BookBox], labels: [ranges.Label]) -> [u8] {
-  box = boxes.last() else return []
-  earlier = boxes[..boxes.size - 1]
-  label = labels.get(earlier.count(other => other.books.size > 0))
-  range_lines(earlier, labels)
-    + if box.books.size > 0 and label is some(own) {
-      "{box.title()}: {own}\n"
-    } else {
-      "{box.title()}: empty\n"
-    }
 }

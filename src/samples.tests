@@ -1,5 +1,6 @@
 // Generated packing lists, for tests that follow a command from its input to its output. The tests
 // judge order by a book's rank, so they don't rely on the program to read or compare call numbers.
+import ./call_number { CallNumber }
 
 // These are in shelf order, and the two spellings on a line are copies.
 const spellings: List<(Text, Text)> = [
@@ -73,6 +74,18 @@ pub fn most_that_can_stay(books: [ListedBook]) -> Int {
   }
 
   ending_at.max() else 0
+}
+
+// Few choices for each part, so that neighbors often share their first parts.
+pub type Choice = Int where 0 <= it <= 2
+pub data Parts { collection: Choice, class: Choice, decimals: Choice, mark: Choice, volume: Choice }
+
+pub fn Parts.number(self) -> CallNumber {
+  collection = ["", "J", "JF"][@collection]
+  subject = ["000", "599", "600"][@class] + ["", ".05", ".051"][@decimals]
+  call_number.parse(
+    "{collection} {subject} {["A", "M4", "M405"][@mark]} {["", "v.2", "v.10"][@volume]}"
+  )
 }
 
 // A reader can't tell the two spellings on a line apart.

@@ -63,9 +63,7 @@ spec fn is_border_at(books: [Book], cut: Int, present: Border, border: Border) -
     and if below(books, present.place) == cut {
       border == present
     } else {
-      0 < cut < books.size
-        and border.place is :at(number)
-        and box_labels.is_shortest_between(number, books[cut - 1].number, books[cut].number)
+      0 < cut < books.size and borders.is_shortest(border, books[cut - 1].number, books[cut].number)
     }
 }
 
