@@ -1,0 +1,135 @@
+// Puts a subject's marked books on a shelf in alphabetical order, and finds which new books are
+// volumes or copies of those, and which need marks of their own.
+part of coining
+
+// A book that has its mark, and one that needs one.
+data Shelved { name: Name, mark: Mark, line_number: Int }
+data NewTitle { name: Name, line_number: Int }
+
+Shelved is Ordered
+NewTitle is Ordered
+
+fn new_titles_in(entries: [Entry], names: [Name?]) -> List<NewTitle> {
+  proved require are_names_for(names, entries)
+  claim if succeeds { are_titles_for(result, entries) }
+  claim if fails {
+    any book in entries { cannot_be_marked(book, entries) }
+  }
+
+  var titles = List<NewTitle>()
+  for at, entry in entries {
+    if entry.number.mark is none { titles.push(new_title(entry, names[at])) }
+  }
+
+  titles
+}
+
+fn new_title(entry: Entry, filed_as: Name?) -> NewTitle {
+  claim fails == (typing.looks_blank(entry.title) or filed_as is none)
+  claim if succeeds {
+    result.line_number == entry.line_number and result.name == filed_as
+  }
+
+  if typing.looks_blank(entry.title) { fail no_title(entry) }
+  NewTitle { name: filed_as else fail no_letter(entry), line_number: entry.line_number }
+}
+
+// Returns a mark for each of these titles' names. `entries` has all the books in their subject.
+fn marks_for_titles(
+  new_titles: [NewTitle],
+  entries: [Entry],
+  names: [Name?],
+  offers: Map<Name, Mark>,
+) -> Map<Name, Mark> {
+  proved require are_names_for(names, entries)
+  claim if succeeds { are_marks_for(result, new_titles, entries) }
+  claim if succeeds { are_offers_taken(result, new_titles, entries, offers) }
+  claim if fails {
+    any title in new_titles { is_crowded_out(title.name, entries) }
+  }
+
+  shelf = shelf_of(entries, names)
+
+  // A book with no name is nobody's neighbor, but its mark is taken all the same.
+  taken = Set.of(entries.filter_map(entry => entry.number.mark))
+
+  // Another volume or copy of a title shares its mark.
+  var marks_by_name = lowest_marks(shelf)
+  unmarked = each_once(new_titles.filter(title => not marks_by_name.has(title.name)))
+  proof no_room_crowds_out(shelf, entries)
+  spec in_use = taken
+  coined = coin_on_shelf(unmarked, offers, shelf, taken)
+  for at, mark in coined {
+    invariant every done in 0..at { marks_by_name.get(unmarked[done].name) == coined[done] }
+
+    marks_by_name[unmarked[at].name] = mark
+  }
+
+  proof shelf_stands_for_entries(
+    marks_by_name, new_titles, entries, shelf, unmarked, coined, in_use,
+  )
+  proof shelf_stands_for_offers(
+    marks_by_name, new_titles, entries, offers, shelf, unmarked, coined, in_use,
+  )
+  marks_by_name
+}
+
+fn shelf_of(entries: [Entry], names: [Name?]) -> List<Shelved> {
+  proved require are_names_for(names, entries)
+  claim is_filed(result) and is_shelf_for(result, entries)
+
+  var shelf = List<Shelved>()
+  for at, entry in entries {
+    invariant every done in 0..at {
+      if entries[done].number.mark is some(mark) and names[done] is some(name) {
+        any book in shelf { book.name == name and book.mark == mark }
+      }
+    }
+
+    if entry.number.mark is some(mark) and names[at] is some(name) {
+      shelf.push(Shelved { name, mark, line_number: entry.line_number })
+    }
+  }
+
+  shelf.sort()
+  shelf
+}
+
+fn lowest_marks(shelf: [Shelved]) -> Map<Name, Mark> {
+  proved require is_filed(shelf)
+  claim every book in shelf {
+    result.get(book.name) is some(lowest) and lowest <= book.mark
+  }
+
+  claim every name, mark in result {
+    any book in shelf { book.name == name and book.mark == mark }
+  }
+
+  var lowest = Map<Name, Mark>()
+  for at, book in reverse shelf {
+    invariant every done in at..shelf.size {
+      lowest.get(shelf[done].name) is some(mark) and mark <= shelf[done].mark
+    }
+
+    lowest[book.name] = book.mark
+  }
+
+  lowest
+}
+
+// Returns one title for each name, in alphabetical order.
+fn each_once(take titles: List<NewTitle>) -> List<NewTitle> {
+  claim every right in 0..result.size {
+    every left in 0..right { result[left].name < result[right].name }
+  }
+
+  claim every title in old titles {
+    any kept in result { kept.name == title.name }
+  }
+
+  claim every kept in result { (old titles).has(kept) }
+
+  titles.sort()
+  titles.dedup_by(title => title.name)
+  titles
+}
