@@ -4,7 +4,7 @@ part of coining
 // Returns a mark for each title, and goes through the shelf a gap at a time.
 fn coin_on_shelf(
   titles: [NewTitle],
-  offers: Map<Name, Mark>,
+  offers_by_name: Map<Name, Mark>,
   shelf: [Shelved],
   take taken: Set<Mark>,
 ) -> List<Mark> {
@@ -18,10 +18,10 @@ fn coin_on_shelf(
     result.size == titles.size and are_coined(result, titles, shelf, in_use)
   }
 
-  claim if succeeds { takes_offers(result, titles, offers, shelf, in_use) }
+  claim if succeeds { takes_offers(result, titles, offers_by_name, shelf, in_use) }
 
   // The borrowing comes first, so that no mark is coined that a later title could have borrowed.
-  borrowed = borrow(titles, offers, shelf, edit taken)
+  borrowed = borrow(titles, offers_by_name, shelf, edit taken)
   var coined = List<Mark>()
   while coined.size < titles.size {
     // The marks so far are right and are taken, and no title that's left is in one of their gaps.

@@ -9,17 +9,17 @@ fn offered_marks(entries: [Entry]) -> Map<Int, Mark> {
     is_right_offer(result.get(book.line_number), book, same_author(book, entries))
   }
 
-  var offers = Map<Int, Mark>()
-  if entries.all(entry => entry.number.mark is none) { return offers }
-  if entries.all(entry => entry.number.mark is not none) { return offers }
+  var offers_by_line = Map<Int, Mark>()
+  if entries.all(entry => entry.number.mark is none) { return offers_by_line }
+  if entries.all(entry => entry.number.mark is not none) { return offers_by_line }
 
   by_author = books_by_author(entries)
   for key, books in by_author {
     invariant every book in entries {
       if by_author.has(author_of(book)) and not _rest.has(author_of(book)) {
-        is_right_offer(offers.get(book.line_number), book, same_author(book, entries))
+        is_right_offer(offers_by_line.get(book.line_number), book, same_author(book, entries))
       } else {
-        not offers.has(book.line_number)
+        not offers_by_line.has(book.line_number)
       }
     }
 
@@ -27,22 +27,25 @@ fn offered_marks(entries: [Entry]) -> Map<Int, Mark> {
       if author_of(book) == key { same_author(book, entries) == books }
     }
 
-    if key is some(author) { add_offers(author, books, edit offers) }
+    if key is some(author) { add_offers(author, books, edit offers_by_line) }
   }
 
-  offers
+  offers_by_line
 }
 
-fn add_offers(author: Author, books: [Entry], edit offers: Map<Int, Mark>) {
+fn add_offers(author: Author, books: [Entry], edit offers_by_line: Map<Int, Mark>) {
   proved require books.all_distinct(book => book.line_number)
   proved require every book in books {
-    author_of(book) == author and not offers.has(book.line_number)
+    author_of(book) == author and not offers_by_line.has(book.line_number)
   }
 
-  claim every book in books { is_right_offer(offers.get(book.line_number), book, books) }
+  claim every book in books {
+    is_right_offer(offers_by_line.get(book.line_number), book, books)
+  }
+
   claim every line_number: Int {
     (any book in books { book.line_number == line_number })
-      or offers.get(line_number) == (old offers).get(line_number)
+      or offers_by_line.get(line_number) == (old offers_by_line).get(line_number)
   }
 
   lowest = lowest_to_lend(author, books) else return
@@ -53,11 +56,11 @@ fn add_offers(author: Author, books: [Entry], edit offers: Map<Int, Mark>) {
 
   for at, book in books {
     invariant every done, other in books {
-      offers.get(other.line_number)
+      offers_by_line.get(other.line_number)
         == if done < at and not has_marks.has(subject_of(other)) { lowest } else { none }
     }
 
-    if not has_marks.has(subject_of(book)) { offers[book.line_number] = lowest }
+    if not has_marks.has(subject_of(book)) { offers_by_line[book.line_number] = lowest }
   }
 }
 
@@ -119,24 +122,24 @@ fn lendable_mark(book: Entry, author: Author) -> Mark? {
 }
 
 // A title's volumes and copies borrow as one.
-fn offers_by_name(titles: [NewTitle], offers: Map<Int, Mark>) -> Map<Name, Mark> {
-  claim are_offers_by_name(result, titles, offers)
+fn offers_for_titles(titles: [NewTitle], offers_by_line: Map<Int, Mark>) -> Map<Name, Mark> {
+  claim are_offers_by_name(result, titles, offers_by_line)
 
-  var by_name = Map<Name, Mark>()
+  var offers_by_name = Map<Name, Mark>()
   for at, title in titles {
-    invariant are_offers_by_name(by_name, titles[..at], offers)
+    invariant are_offers_by_name(offers_by_name, titles[..at], offers_by_line)
 
-    if offers.get(title.line_number) is some(mark) { by_name[title.name] = mark }
+    if offers_by_line.get(title.line_number) is some(mark) { offers_by_name[title.name] = mark }
   }
 
-  by_name
+  offers_by_name
 }
 
 // Returns the mark that each title borrows, if any, and adds those to `taken`. The titles are in
 // alphabetical order, so of two whose offers clash, the first borrows.
 fn borrow(
   titles: [NewTitle],
-  offers: Map<Name, Mark>,
+  offers_by_name: Map<Name, Mark>,
   shelf: [Shelved],
   edit taken: Set<Mark>,
 ) -> List<Mark?> {
@@ -144,13 +147,13 @@ fn borrow(
   proved require is_filed(shelf), are_new(titles, shelf)
   claim result.size == titles.size and are_borrowed(result, titles, shelf, in_use)
   claim every mark: Mark { taken.has(mark) == (in_use.has(mark) or result.has(mark)) }
-  claim follows_offers(result, titles, offers, shelf, in_use)
+  claim follows_offers(result, titles, offers_by_name, shelf, in_use)
 
   var borrowed = List<Mark?>(), last_in_gap = Map<Int, Mark>()
   for at, title in titles {
     invariant borrowed.size == at and are_borrowed(borrowed, titles, shelf, in_use)
     invariant every mark: Mark { taken.has(mark) == (in_use.has(mark) or borrowed.has(mark)) }
-    invariant follows_offers(borrowed, titles, offers, shelf, in_use)
+    invariant follows_offers(borrowed, titles, offers_by_name, shelf, in_use)
     invariant every done, loan in borrowed {
       if loan is some(mark) {
         last_in_gap.get(place_of(titles[done].name, shelf)) is some(last) and mark <= last
@@ -162,7 +165,7 @@ fn borrow(
     }
 
     var loan: Mark? = none
-    if offers.get(title.name) is some(mark) {
+    if offers_by_name.get(title.name) is some(mark) {
       place = place_of(title.name, shelf)
       proof fits_its_gap(title.name, shelf, place)
       var gap = gap_at(place, shelf)

@@ -1,16 +1,16 @@
 // What makes a new book's mark right. An "old" book is one that the list already gives a mark.
 part of coining
 
-// `subject` has the books in this one's collection and subject, and `marks` has the new marks by
-// line number.
-pub spec fn is_well_marked(book: Entry, subject: [Entry], marks: Map<Int, Mark>) -> Bool {
+// `subject` has the books in this one's collection and subject, and `marks_by_line` has the new
+// marks.
+pub spec fn is_well_marked(book: Entry, subject: [Entry], marks_by_line: Map<Int, Mark>) -> Bool {
   if book.number.mark is not none { return true }
   name = name_of(book, subject) else return false
-  mark = marks.get(book.line_number) else return false
+  mark = marks_by_line.get(book.line_number) else return false
   suits_old_books(name, mark, subject) and every other in subject {
     if other.number.mark is none {
       name_of(other, subject) is some(other_name)
-        and marks.get(other.line_number) is some(other_mark)
+        and marks_by_line.get(other.line_number) is some(other_mark)
         and suits_new_book(name, mark, other_name, other_mark, subject)
     }
   }
@@ -100,22 +100,22 @@ pub spec fn can_lend(book: Entry, author: Author) -> Bool {
 }
 
 // A book gets the mark that it's offered, unless that wouldn't suit the old books, or a title that
-// files before it and has borrowed. `offers` and `marks` are by line number.
+// files before it and has borrowed.
 pub spec fn takes_its_offer(
   book: Entry,
   subject: [Entry],
-  offers: Map<Int, Mark>,
-  marks: Map<Int, Mark>,
+  offers_by_line: Map<Int, Mark>,
+  marks_by_line: Map<Int, Mark>,
 ) -> Bool {
-  offer = offers.get(book.line_number) else return true
+  offer = offers_by_line.get(book.line_number) else return true
   name = name_of(book, subject) else return false
-  marks.get(book.line_number) == offer
+  marks_by_line.get(book.line_number) == offer
     or not suits_old_books(name, offer, subject)
     or any other in subject {
       name_of(other, subject) is some(other_name)
         and other_name < name
-        and offers.get(other.line_number) is some(borrowed)
-        and marks.get(other.line_number) == borrowed
+        and offers_by_line.get(other.line_number) is some(borrowed)
+        and marks_by_line.get(other.line_number) == borrowed
         and not suits_new_book(other_name, borrowed, name, offer, subject)
     }
 }

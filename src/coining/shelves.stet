@@ -9,15 +9,15 @@ data NewTitle { name: Name, line_number: Int }
 Shelved is Ordered
 NewTitle is Ordered
 
-fn new_titles_in(entries: [Entry], names: [Name?]) -> List<NewTitle> {
-  proved require are_names_for(names, entries)
-  claim if succeeds { are_titles_for(result, entries) }
+fn new_titles_in(subject: [Entry], names: [Name?]) -> List<NewTitle> {
+  proved require are_names_for(names, subject)
+  claim if succeeds { are_titles_for(result, subject) }
   claim if fails {
-    any book in entries { cannot_be_marked(book, entries) }
+    any book in subject { cannot_be_marked(book, subject) }
   }
 
   var titles = List<NewTitle>()
-  for at, entry in entries {
+  for at, entry in subject {
     if entry.number.mark is none { titles.push(new_title(entry, names[at])) }
   }
 
@@ -34,54 +34,57 @@ fn new_title(entry: Entry, filed_as: Name?) -> NewTitle {
   NewTitle { name: filed_as else fail no_letter(entry), line_number: entry.line_number }
 }
 
-// Returns a mark for each of these titles' names. `entries` has all the books in their subject.
+// Returns a mark for each of these titles' names.
 fn marks_for_titles(
   new_titles: [NewTitle],
-  entries: [Entry],
+  subject: [Entry],
   names: [Name?],
-  offers: Map<Name, Mark>,
+  offers_by_name: Map<Name, Mark>,
 ) -> Map<Name, Mark> {
-  proved require are_names_for(names, entries)
-  claim if succeeds { are_marks_for(result, new_titles, entries) }
-  claim if succeeds { are_offers_taken(result, new_titles, entries, offers) }
-  claim if fails {
-    any title in new_titles { is_crowded_out(title.name, entries) }
+  proved require are_names_for(names, subject)
+  claim if succeeds { are_marks_for(result, new_titles, subject) }
+  claim if succeeds {
+    are_offers_taken(result, new_titles, subject, offers_by_name)
   }
 
-  shelf = shelf_of(entries, names)
+  claim if fails {
+    any title in new_titles { is_crowded_out(title.name, subject) }
+  }
+
+  shelf = shelf_of(subject, names)
 
   // A book with no name is nobody's neighbor, but its mark is taken all the same.
-  taken = Set.of(entries.filter_map(entry => entry.number.mark))
+  taken = Set.of(subject.filter_map(entry => entry.number.mark))
 
   // Another volume or copy of a title shares its mark.
   var marks_by_name = lowest_marks(shelf)
   unmarked = each_once(new_titles.filter(title => not marks_by_name.has(title.name)))
-  proof no_room_crowds_out(shelf, entries)
+  proof no_room_crowds_out(shelf, subject)
   spec in_use = taken
-  coined = coin_on_shelf(unmarked, offers, shelf, taken)
+  coined = coin_on_shelf(unmarked, offers_by_name, shelf, taken)
   for at, mark in coined {
     invariant every done in 0..at { marks_by_name.get(unmarked[done].name) == coined[done] }
 
     marks_by_name[unmarked[at].name] = mark
   }
 
-  proof shelf_stands_for_entries(
-    marks_by_name, new_titles, entries, shelf, unmarked, coined, in_use,
+  proof shelf_stands_for_subject(
+    marks_by_name, new_titles, subject, shelf, unmarked, coined, in_use,
   )
   proof shelf_stands_for_offers(
-    marks_by_name, new_titles, entries, offers, shelf, unmarked, coined, in_use,
+    marks_by_name, new_titles, subject, offers_by_name, shelf, unmarked, coined, in_use,
   )
   marks_by_name
 }
 
-fn shelf_of(entries: [Entry], names: [Name?]) -> List<Shelved> {
-  proved require are_names_for(names, entries)
-  claim is_filed(result) and is_shelf_for(result, entries)
+fn shelf_of(subject: [Entry], names: [Name?]) -> List<Shelved> {
+  proved require are_names_for(names, subject)
+  claim is_filed(result) and is_shelf_for(result, subject)
 
   var shelf = List<Shelved>()
-  for at, entry in entries {
+  for at, entry in subject {
     invariant every done in 0..at {
-      if entries[done].number.mark is some(mark) and names[done] is some(name) {
+      if subject[done].number.mark is some(mark) and names[done] is some(name) {
         any book in shelf { book.name == name and book.mark == mark }
       }
     }

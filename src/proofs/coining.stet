@@ -17,115 +17,124 @@ spec fn are_names_for(names: [Name?], subject: [Entry]) -> Bool {
   names.size == subject.size and every at, book in subject { names[at] == name_of(book, subject) }
 }
 
-spec fn are_titles_for(titles: [NewTitle], entries: [Entry]) -> Bool {
+spec fn are_titles_for(titles: [NewTitle], subject: [Entry]) -> Bool {
   (every title in titles {
-    any entry in entries { is_title_for(title, entry, entries) }
+    any entry in subject { is_title_for(title, entry, subject) }
   })
-    and every entry in entries {
+    and every entry in subject {
       if entry.number.mark is none {
-        any title in titles { is_title_for(title, entry, entries) }
+        any title in titles { is_title_for(title, entry, subject) }
       }
     }
 }
 
-spec fn is_title_for(title: NewTitle, entry: Entry, entries: [Entry]) -> Bool {
+spec fn is_title_for(title: NewTitle, entry: Entry, subject: [Entry]) -> Bool {
   entry.number.mark is none
     and entry.line_number == title.line_number
-    and name_of(entry, entries) == title.name
+    and name_of(entry, subject) == title.name
 }
 
-spec fn is_shelf_for(shelf: [Shelved], entries: [Entry]) -> Bool {
+spec fn is_shelf_for(shelf: [Shelved], subject: [Entry]) -> Bool {
   (every book in shelf {
-    any entry in entries {
-      name_of(entry, entries) == book.name and entry.number.mark == book.mark
+    any entry in subject {
+      name_of(entry, subject) == book.name and entry.number.mark == book.mark
     }
   })
-    and every entry in entries {
-      if entry.number.mark is some(mark) and name_of(entry, entries) is some(name) {
+    and every entry in subject {
+      if entry.number.mark is some(mark) and name_of(entry, subject) is some(name) {
         any book in shelf { book.name == name and book.mark == mark }
       }
     }
 }
 
-spec fn are_lowest(marks: Map<Name, Mark>, shelf: [Shelved]) -> Bool {
+spec fn are_lowest(marks_by_name: Map<Name, Mark>, shelf: [Shelved]) -> Bool {
   every book in shelf {
-    marks.get(book.name) is some(lowest)
+    marks_by_name.get(book.name) is some(lowest)
       and lowest <= book.mark
       and any other in shelf { other.name == book.name and other.mark == lowest }
   }
 }
 
-spec fn are_marks_for(marks: Map<Name, Mark>, titles: [NewTitle], entries: [Entry]) -> Bool {
+spec fn are_marks_for(
+  marks_by_name: Map<Name, Mark>,
+  titles: [NewTitle],
+  subject: [Entry],
+) -> Bool {
   every title in titles {
-    marks.get(title.name) is some(mark)
-      and suits_old_books(title.name, mark, entries)
+    marks_by_name.get(title.name) is some(mark)
+      and suits_old_books(title.name, mark, subject)
       and every other in titles {
-        marks.get(other.name) is some(other_mark)
-          and suits_new_book(title.name, mark, other.name, other_mark, entries)
+        marks_by_name.get(other.name) is some(other_mark)
+          and suits_new_book(title.name, mark, other.name, other_mark, subject)
       }
   }
 }
 
 spec fn are_offers_by_name(
-  by_name: Map<Name, Mark>,
+  offers_by_name: Map<Name, Mark>,
   titles: [NewTitle],
-  by_line: Map<Int, Mark>,
+  offers_by_line: Map<Int, Mark>,
 ) -> Bool {
   (every title in titles {
-    if by_line.has(title.line_number) { by_name.has(title.name) }
+    if offers_by_line.has(title.line_number) { offers_by_name.has(title.name) }
   })
-    and every name, mark in by_name {
+    and every name, mark in offers_by_name {
       any title in titles {
-        title.name == name and by_line.get(title.line_number) == mark
+        title.name == name and offers_by_line.get(title.line_number) == mark
       }
     }
 }
 
 spec fn are_offers_taken(
-  marks: Map<Name, Mark>,
+  marks_by_name: Map<Name, Mark>,
   titles: [NewTitle],
-  entries: [Entry],
-  offers: Map<Name, Mark>,
+  subject: [Entry],
+  offers_by_name: Map<Name, Mark>,
 ) -> Bool {
   every title in titles {
-    if offers.get(title.name) is some(offer) and marks.get(title.name) != offer {
-      not suits_old_books(title.name, offer, entries) or any other in titles {
+    if offers_by_name.get(title.name) is some(offer) and marks_by_name.get(title.name) != offer {
+      not suits_old_books(title.name, offer, subject) or any other in titles {
         other.name < title.name
-          and offers.get(other.name) is some(borrowed)
-          and marks.get(other.name) == borrowed
-          and not suits_new_book(other.name, borrowed, title.name, offer, entries)
+          and offers_by_name.get(other.name) is some(borrowed)
+          and marks_by_name.get(other.name) == borrowed
+          and not suits_new_book(other.name, borrowed, title.name, offer, subject)
       }
     }
   }
 }
 
 // Only new books have offers, and two books of one title never have different ones.
-spec fn are_consistent(offers: Map<Int, Mark>, subject: [Entry]) -> Bool {
+spec fn are_consistent(offers_by_line: Map<Int, Mark>, subject: [Entry]) -> Bool {
   every book in subject {
-    (if offers.has(book.line_number) { book.number.mark is none })
-      and every other in subject { offers_agree(book, other, subject, offers) }
+    (if offers_by_line.has(book.line_number) { book.number.mark is none })
+      and every other in subject { offers_agree(book, other, subject, offers_by_line) }
   }
 }
 
-spec fn offers_agree(book: Entry, other: Entry, subject: [Entry], offers: Map<Int, Mark>) -> Bool {
+spec fn offers_agree(
+  book: Entry,
+  other: Entry,
+  subject: [Entry],
+  offers_by_line: Map<Int, Mark>,
+) -> Bool {
   name = name_of(book, subject) else return true
-  offer = offers.get(book.line_number) else return true
-  other_offer = offers.get(other.line_number) else return true
+  offer = offers_by_line.get(book.line_number) else return true
+  other_offer = offers_by_line.get(other.line_number) else return true
   name_of(other, subject) != name or offer == other_offer
 }
 
-proof fn offers_are_consistent(entries: [Entry], books: [Entry], offers: Map<Int, Mark>) {
+proof fn offers_are_consistent(entries: [Entry], subject: [Entry], offers_by_line: Map<Int, Mark>) {
   require every book in entries {
-    is_right_offer(offers.get(book.line_number), book, same_author(book, entries))
+    is_right_offer(offers_by_line.get(book.line_number), book, same_author(book, entries))
   }
 
-  require every book in books { entries.has(book) }
-  claim are_consistent(offers, books)
+  require every book in subject { entries.has(book) }
+  claim are_consistent(offers_by_line, subject)
 
-  prove every book in books {
-    every other in books { offers_agree(book, other, books, offers) }
+  prove every book in subject {
+    every other in subject { offers_agree(book, other, subject, offers_by_line) }
   } by {
-    same_offer(book, other, books, entries, offers)
+    same_offer(book, other, subject, entries, offers_by_line)
   }
 }
 
@@ -134,16 +143,16 @@ proof fn same_offer(
   other: Entry,
   subject: [Entry],
   entries: [Entry],
-  offers: Map<Int, Mark>,
+  offers_by_line: Map<Int, Mark>,
 ) {
-  require is_right_offer(offers.get(book.line_number), book, same_author(book, entries))
-  require is_right_offer(offers.get(other.line_number), other, same_author(other, entries))
-  claim offers_agree(book, other, subject, offers)
+  require is_right_offer(offers_by_line.get(book.line_number), book, same_author(book, entries))
+  require is_right_offer(offers_by_line.get(other.line_number), other, same_author(other, entries))
+  claim offers_agree(book, other, subject, offers_by_line)
 
   if name_of(book, subject) is not none
       and name_of(book, subject) == name_of(other, subject)
-      and offers.has(book.line_number)
-      and offers.has(other.line_number) {
+      and offers_by_line.has(book.line_number)
+      and offers_by_line.has(other.line_number) {
     files_under_author(book, subject)
     files_under_author(other, subject)
   }
@@ -164,128 +173,139 @@ proof fn files_under_author(book: Entry, subject: [Entry]) {
 }
 
 proof fn shelf_stands_for_offers(
-  marks: Map<Name, Mark>,
+  marks_by_name: Map<Name, Mark>,
   titles: [NewTitle],
-  entries: [Entry],
-  offers: Map<Name, Mark>,
+  subject: [Entry],
+  offers_by_name: Map<Name, Mark>,
   shelf: [Shelved],
   unmarked: [NewTitle],
   coined: [Mark],
   taken: Set<Mark>,
 ) {
-  require is_shelf_for(shelf, entries), are_lowest(marks, shelf), are_new(unmarked, shelf)
-  require takes_offers(coined, unmarked, offers, shelf, taken)
-  require every at, title in unmarked { marks.get(title.name) == coined[at] and titles.has(title) }
+  require is_shelf_for(shelf, subject), are_lowest(marks_by_name, shelf), are_new(unmarked, shelf)
+  require takes_offers(coined, unmarked, offers_by_name, shelf, taken)
+  require every at, title in unmarked {
+    marks_by_name.get(title.name) == coined[at] and titles.has(title)
+  }
+
   require every title in titles {
     (any book in shelf { book.name == title.name })
       or any kept in unmarked { kept.name == title.name }
   }
 
   require every mark in taken {
-    any entry in entries { entry.number.mark == mark }
+    any entry in subject { entry.number.mark == mark }
   }
 
-  claim are_offers_taken(marks, titles, entries, offers)
+  claim are_offers_taken(marks_by_name, titles, subject, offers_by_name)
 
-  same_neighbors(shelf, entries)
+  same_neighbors(shelf, subject)
 }
 
 proof fn offer_taken_by_name(
   book: Entry,
-  entries: [Entry],
+  subject: [Entry],
   titles: [NewTitle],
-  offers: Map<Int, Mark>,
-  offered: Map<Name, Mark>,
-  by_name: Map<Name, Mark>,
-  by_line: Map<Int, Mark>,
+  offers_by_line: Map<Int, Mark>,
+  offers_by_name: Map<Name, Mark>,
+  marks_by_name: Map<Name, Mark>,
+  marks_by_line: Map<Int, Mark>,
 ) {
-  require entries.has(book), are_titles_for(titles, entries), are_consistent(offers, entries)
-  require are_offers_by_name(offered, titles, offers),
-    are_offers_taken(by_name, titles, entries, offered)
-  require every title in titles { by_line.get(title.line_number) == by_name.get(title.name) }
-  claim takes_its_offer(book, entries, offers, by_line)
+  require subject.has(book),
+    are_titles_for(titles, subject),
+    are_consistent(offers_by_line, subject)
+  require are_offers_by_name(offers_by_name, titles, offers_by_line),
+    are_offers_taken(marks_by_name, titles, subject, offers_by_name)
+  require every title in titles {
+    marks_by_line.get(title.line_number) == marks_by_name.get(title.name)
+  }
+
+  claim takes_its_offer(book, subject, offers_by_line, marks_by_line)
 }
 
-proof fn same_neighbors(shelf: [Shelved], entries: [Entry]) {
-  require is_shelf_for(shelf, entries)
+proof fn same_neighbors(shelf: [Shelved], subject: [Entry]) {
+  require is_shelf_for(shelf, subject)
   claim every first: Name {
     every second: Name {
-      is_next(first, second, entries) == are_neighbors(first, second, shelf)
+      is_next(first, second, subject) == are_neighbors(first, second, shelf)
     }
   }
 
   claim every name: Name {
-    is_old_title(name, entries) == any book in shelf { book.name == name }
+    is_old_title(name, subject) == any book in shelf { book.name == name }
   }
 }
 
-proof fn no_room_crowds_out(shelf: [Shelved], entries: [Entry]) {
-  require is_shelf_for(shelf, entries)
+proof fn no_room_crowds_out(shelf: [Shelved], subject: [Entry]) {
+  require is_shelf_for(shelf, subject)
   claim every name: Name {
     if has_no_room(name, shelf) and (every book in shelf { book.name != name }) {
-      is_crowded_out(name, entries)
+      is_crowded_out(name, subject)
     }
   }
 }
 
-proof fn shelf_stands_for_entries(
-  marks: Map<Name, Mark>,
+proof fn shelf_stands_for_subject(
+  marks_by_name: Map<Name, Mark>,
   titles: [NewTitle],
-  entries: [Entry],
+  subject: [Entry],
   shelf: [Shelved],
   unmarked: [NewTitle],
   coined: [Mark],
   taken: Set<Mark>,
 ) {
-  require is_shelf_for(shelf, entries), are_lowest(marks, shelf), are_new(unmarked, shelf)
+  require is_shelf_for(shelf, subject), are_lowest(marks_by_name, shelf), are_new(unmarked, shelf)
   require coined.size == unmarked.size, are_coined(coined, unmarked, shelf, taken)
-  require every at, title in unmarked { marks.get(title.name) == coined[at] }
+  require every at, title in unmarked { marks_by_name.get(title.name) == coined[at] }
   require every title in titles {
     (any book in shelf { book.name == title.name })
       or any kept in unmarked { kept.name == title.name }
   }
 
-  require every entry in entries {
+  require every entry in subject {
     if entry.number.mark is some(mark) { taken.has(mark) }
   }
 
-  claim are_marks_for(marks, titles, entries)
+  claim are_marks_for(marks_by_name, titles, subject)
 
-  same_neighbors(shelf, entries)
+  same_neighbors(shelf, subject)
 }
 
 proof fn marked_by_name(
   book: Entry,
-  entries: [Entry],
+  subject: [Entry],
   titles: [NewTitle],
-  by_name: Map<Name, Mark>,
-  by_line: Map<Int, Mark>,
+  marks_by_name: Map<Name, Mark>,
+  marks_by_line: Map<Int, Mark>,
 ) {
-  require entries.has(book),
-    are_titles_for(titles, entries),
-    are_marks_for(by_name, titles, entries)
-  require every title in titles { by_line.get(title.line_number) == by_name.get(title.name) }
-  claim is_well_marked(book, entries, by_line)
+  require subject.has(book),
+    are_titles_for(titles, subject),
+    are_marks_for(marks_by_name, titles, subject)
+  require every title in titles {
+    marks_by_line.get(title.line_number) == marks_by_name.get(title.name)
+  }
+
+  claim is_well_marked(book, subject, marks_by_line)
 }
 
 proof fn other_subjects_stand(
   book: Entry,
   entries: [Entry],
-  books: [Entry],
-  offers: Map<Int, Mark>,
+  subject: [Entry],
+  offers_by_line: Map<Int, Mark>,
   earlier: Map<Int, Mark>,
   later: Map<Int, Mark>,
 ) {
   require entries.all_distinct(entry => entry.line_number), entries.has(book)
-  require every other in books { entries.has(other) and subject_of(other) != subject_of(book) }
+  require every other in subject { entries.has(other) and subject_of(other) != subject_of(book) }
   require every line_number: Int {
-    has_new_book(books, line_number) or later.get(line_number) == earlier.get(line_number)
+    has_new_book(subject, line_number) or later.get(line_number) == earlier.get(line_number)
   }
 
   require is_well_marked(book, same_subject(book, entries), earlier)
-  require takes_its_offer(book, same_subject(book, entries), offers, earlier)
+  require takes_its_offer(book, same_subject(book, entries), offers_by_line, earlier)
   claim is_well_marked(book, same_subject(book, entries), later)
-  claim takes_its_offer(book, same_subject(book, entries), offers, later)
+  claim takes_its_offer(book, same_subject(book, entries), offers_by_line, later)
 
   prove every other in entries {
     if subject_of(other) == subject_of(book) {

@@ -88,14 +88,14 @@ spec fn can_borrow(
 spec fn follows_offers(
   borrowed: [Mark?],
   titles: [NewTitle],
-  offers: Map<Name, Mark>,
+  offers_by_name: Map<Name, Mark>,
   shelf: [Shelved],
   in_use: Set<Mark>,
 ) -> Bool {
   borrowed.size <= titles.size and every at, loan in borrowed {
-    loan == offers.get(titles[at].name)
+    loan == offers_by_name.get(titles[at].name)
       or (loan is none
-        and offers.get(titles[at].name) is some(offer)
+        and offers_by_name.get(titles[at].name) is some(offer)
         and not can_borrow(at, offer, borrowed, titles, shelf, in_use))
   }
 }
@@ -104,14 +104,14 @@ spec fn follows_offers(
 spec fn takes_offers(
   coined: [Mark],
   titles: [NewTitle],
-  offers: Map<Name, Mark>,
+  offers_by_name: Map<Name, Mark>,
   shelf: [Shelved],
   in_use: Set<Mark>,
 ) -> Bool {
   coined.size == titles.size and every at, title in titles {
-    if offers.get(title.name) is some(offer) and coined[at] != offer {
+    if offers_by_name.get(title.name) is some(offer) and coined[at] != offer {
       in_use.has(offer) or not fits(title.name, offer, shelf) or any left in 0..at {
-        offers.get(titles[left].name) == coined[left]
+        offers_by_name.get(titles[left].name) == coined[left]
           and (coined[left] == offer
             or (are_neighbors(titles[left].name, title.name, shelf) and offer < coined[left]))
       }
