@@ -2,6 +2,9 @@
 // volumes or copies of those, and which need marks of their own.
 part of coining
 
+// A book, and the name that it files by in its subject, or none if it files under no letter.
+data FiledBook { entry: read Entry, name: Name? }
+
 // A book that has its mark, and one that needs one.
 data Shelved { name: Name, mark: Mark, line_number: Int }
 data NewTitle { name: Name, line_number: Int }
@@ -9,39 +12,40 @@ data NewTitle { name: Name, line_number: Int }
 Shelved is Ordered
 NewTitle is Ordered
 
-fn new_titles_in(subject: [Entry], names: [Name?]) -> List<NewTitle> {
-  proved require are_names_for(names, subject)
+fn new_titles_in(books: [FiledBook]) -> List<NewTitle> {
+  spec subject = entries_of(books)
+  proved require are_named(books)
   claim if succeeds { are_titles_for(result, subject) }
   claim if fails {
     any book in subject { cannot_be_marked(book, subject) }
   }
 
   var titles = List<NewTitle>()
-  for at, entry in subject {
-    if entry.number.mark is none { titles.push(new_title(entry, names[at])) }
+  for book in books {
+    if book.entry.number.mark is none { titles.push(new_title(book)) }
   }
 
   titles
 }
 
-fn new_title(entry: Entry, filed_as: Name?) -> NewTitle {
-  claim fails == (typing.looks_blank(entry.title) or filed_as is none)
+fn new_title(book: FiledBook) -> NewTitle {
+  claim fails == (typing.looks_blank(book.entry.title) or book.name is none)
   claim if succeeds {
-    result.line_number == entry.line_number and result.name == filed_as
+    result.line_number == book.entry.line_number and result.name == book.name
   }
 
-  if typing.looks_blank(entry.title) { fail no_title(entry) }
-  NewTitle { name: filed_as else fail no_letter(entry), line_number: entry.line_number }
+  if typing.looks_blank(book.entry.title) { fail no_title(book.entry) }
+  NewTitle { name: book.name else fail no_letter(book.entry), line_number: book.entry.line_number }
 }
 
 // Returns a mark for each of these titles' names.
 fn marks_for_titles(
   new_titles: [NewTitle],
-  subject: [Entry],
-  names: [Name?],
+  books: [FiledBook],
   offers_by_name: Map<Name, Mark>,
 ) -> Map<Name, Mark> {
-  proved require are_names_for(names, subject)
+  spec subject = entries_of(books)
+  proved require are_named(books)
   claim if succeeds { are_marks_for(result, new_titles, subject) }
   claim if succeeds {
     are_offers_taken(result, new_titles, subject, offers_by_name)
@@ -51,10 +55,10 @@ fn marks_for_titles(
     any title in new_titles { is_crowded_out(title.name, subject) }
   }
 
-  shelf = shelf_of(subject, names)
+  shelf = shelf_of(books)
 
   // A book with no name is nobody's neighbor, but its mark is taken all the same.
-  taken = Set.of(subject.filter_map(entry => entry.number.mark))
+  taken = Set.of(books.filter_map(book => book.entry.number.mark))
 
   // Another volume or copy of a title shares its mark.
   var marks_by_name = lowest_marks(shelf)
@@ -77,20 +81,21 @@ fn marks_for_titles(
   marks_by_name
 }
 
-fn shelf_of(subject: [Entry], names: [Name?]) -> List<Shelved> {
-  proved require are_names_for(names, subject)
+fn shelf_of(books: [FiledBook]) -> List<Shelved> {
+  spec subject = entries_of(books)
+  proved require are_named(books)
   claim is_filed(result) and is_shelf_for(result, subject)
 
   var shelf = List<Shelved>()
-  for at, entry in subject {
-    invariant every done in 0..at {
-      if subject[done].number.mark is some(mark) and names[done] is some(name) {
-        any book in shelf { book.name == name and book.mark == mark }
+  for at, book in books {
+    invariant every done in books[..at] {
+      if done.entry.number.mark is some(mark) and done.name is some(name) {
+        any shelved in shelf { shelved.name == name and shelved.mark == mark }
       }
     }
 
-    if entry.number.mark is some(mark) and names[at] is some(name) {
-      shelf.push(Shelved { name, mark, line_number: entry.line_number })
+    if book.entry.number.mark is some(mark) and book.name is some(name) {
+      shelf.push(Shelved { name, mark, line_number: book.entry.line_number })
     }
   }
 

@@ -105,10 +105,10 @@ fn coin_in_subject(
     }
   }
 
-  names = names_in(subject)
-  new_titles = new_titles_in(subject, names)
+  books = file_books(subject)
+  new_titles = new_titles_in(books)
   offers_by_name = offers_for_titles(new_titles, offers_by_line)
-  marks_by_name = marks_for_titles(new_titles, subject, names, offers_by_name)
+  marks_by_name = marks_for_titles(new_titles, books, offers_by_name)
   for at, title in new_titles {
     invariant every done in 0..at {
       marks_by_line.get(new_titles[done].line_number) == marks_by_name.get(new_titles[done].name)

@@ -2,15 +2,21 @@
 // in different places, as L'Afrique and L' Afrique do, and then it files at the earliest.
 part of coining
 
-// Returns the name that each of a subject's books files by, or none if it files under no letter.
-fn names_in(subject: [Entry]) -> List<Name?> {
-  claim are_names_for(result, subject)
+// Returns each of a subject's books with the name that it files by.
+fn file_books(subject: [Entry]) -> List<FiledBook> {
+  claim entries_of(result) == subject and are_named(result)
 
   cards = subject.map(book => filing.card_of(book.author, book.title))
   prove cards == subject.map(card_of)
   earliest = earliest_names(cards)
   namesakes = namesake_names(cards, earliest)
-  cards.map(card => namesakes.get(card.title) else earliest.get(card.title))
+  books = List.filled_by(subject.size, at => FiledBook {
+    entry: subject[at],
+    name: namesakes.get(cards[at].title) else earliest.get(cards[at].title),
+  })
+
+  prove entries_of(books) == subject
+  books
 }
 
 fn earliest_names(cards: [Card]) -> Map<Title, Name> {

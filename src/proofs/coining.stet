@@ -13,8 +13,11 @@ proof fn finds_new_book(entries: [Entry], lines: [Str], at: Int) {
   claim has_new_book(entries, at + 1) == needs_mark(lines[at])
 }
 
-spec fn are_names_for(names: [Name?], subject: [Entry]) -> Bool {
-  names.size == subject.size and every at, book in subject { names[at] == name_of(book, subject) }
+spec fn entries_of(books: [FiledBook]) -> [Entry] { books.map(book => book.entry) }
+
+// True if these are a subject's books, each with the name that it files by there.
+spec fn are_named(books: [FiledBook]) -> Bool {
+  every book in books { book.name == name_of(book.entry, entries_of(books)) }
 }
 
 spec fn are_titles_for(titles: [NewTitle], subject: [Entry]) -> Bool {
