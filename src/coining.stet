@@ -5,6 +5,7 @@ part coining/subjects, coining/titles, coining/shelves, coining/lending, coining
 part coining/refusals, coining/mark_rules, proofs/coining, proofs/gaps
 
 import ./call_number { Mark, Subject }
+import ./cutter
 import ./filing { Author, Card, Name, Title }
 import ./marks { Gap }
 import ./packing_list { Entry, Refusal }

@@ -1,17 +1,16 @@
-// Puts books in alphabetical order, and gives each the author mark that its name suggests.
+// Puts books in alphabetical order.
 import text_search
 import unicode
-import ./call_number { Initial, Mark }
 import ./typing
 
 // Books are in alphabetical order when their names are in order, and two books with the same name
 // are volumes or copies of one title.
-pub type Name {
-  heading: Text,  // the author up to any comma, or the title if there's no author
+pub data Name {
+  surname: Text,  // the author up to any comma, or the title if there's no author
   forenames: Text,
-  title: Text,
+  words: Text,     // the title as filed
   spelling: Text,  // tells apart titles that file alike, such as those on C and on C++
-} where heading.get(0) is some('a'..='z')
+} where surname.get(0) is some('a'..='z')
 
 Name is Ordered
 
@@ -29,7 +28,7 @@ pub fn author_of(typed_author: Str) -> Author? {
 
 // True if the book files under this author.
 pub spec fn Name.is_under(self, author: Author) -> Bool {
-  @heading == author.surname and @forenames == author.forenames
+  @surname == author.surname and @forenames == author.forenames
 }
 
 // Two books with equal Titles are volumes or copies, however they were typed.
@@ -60,14 +59,10 @@ pub fn Card.by_namesake(self) -> Title {
 pub fn Card.name(self) -> Name? {
   claim if result is some(name) and @title.author is some(author) { name.is_under(author) }
 
-  (heading, forenames) = match @title.author {
-    some(author) => (author.surname, author.forenames)
-    none => (@words, "")
-  }
+  Author { surname, forenames } = (@title.author else Author { surname: @words, forenames: "" })
+  if surname.get(0) is not some('a'..='z') { return none }
 
-  if heading.get(0) is not some('a'..='z') { return none }
-
-  Name { heading, forenames, title: @words, spelling: @title.spelling }
+  Name { surname, forenames, words: @words, spelling: @title.spelling }
 }
 
 // The title in lower case, with plain signs and no spaces beside them.
@@ -154,25 +149,4 @@ fn next_word(text: Str) -> (Str, Str) {
 }
 
 // The letter that the book files under, as a capital.
-pub spec fn Name.initial(self) -> Int { Int(@heading[0]) - Int('a') + Int('A') }
-
-// The mark that the book would get on an empty shelf, after the Library of Congress's Cutter table.
-// It spreads names over the digits, so that later ones seldom need a long mark.
-pub fn Name.suggested_mark(self) -> Mark {
-  claim result.initial == @initial()
-
-  second = @heading.get(1) else ' '
-  var digits = match @heading[0] {
-    'a' | 'e' | 'i' | 'o' | 'u' => digit_for(second, 2, "dlnprsu")
-    's' => digit_for(second, 2, "cehmtuw")
-    else => digit_for(second, 3, "eioruy")
-  }
-
-  if @heading.get(2) is some(third) { digits.add(digit_for(third, 3, "eimptw")) }
-  Mark { initial: Initial(@heading[0].upper_ascii()), digits }
-}
-
-// The digit starts at `least`, and goes up by one at each letter in `steps`.
-fn digit_for(letter: u8, least: Int, steps: Str) -> Text {
-  "{least + steps.bytes.count(step => step <= letter)}"
-}
+pub spec fn Name.initial(self) -> Int { Int(@surname[0]) - Int('a') + Int('A') }

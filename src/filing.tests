@@ -1,3 +1,4 @@
+import ./cutter
 import ./samples { Piece, TitlePart }
 
 fn name_of(author: Str, title: Str) -> Name? { card_of(author, title).name() }
@@ -6,7 +7,7 @@ fn name(author: Str, title: Str = "") -> Name {
   name_of(author, title) else panic("it begins with a letter")
 }
 
-fn letter_for(title: Str) -> Text { "{Char(name("", title).suggested_mark().initial)}" }
+fn letter_for(title: Str) -> Text { "{Char(cutter.mark_for(name("", title)).initial)}" }
 
 test "these books are in alphabetical order" {
   books = [
@@ -125,7 +126,7 @@ test "no accent counts in filing, but each one that can be seen tells titles apa
   (before, after) = each(("O", "kara"), ("Ok", "ara"), ("Okará", ""))
   accented = "{before}{accent}{after}"
   expect author_of("{accented}, {accented}") == Author { surname: "okara", forenames: "okara" }
-  expect name("", accented).heading == "okara" and name("Ali", accented).title == "okara"
+  expect name("", accented).surname == "okara" and name("Ali", accented).words == "okara"
   expect (name("Ali", accented) == name("Ali", before + after))
     == unicode.is_default_ignorable(accent)
 }
@@ -166,18 +167,4 @@ test "two authors are the same if they file the same" {
 test "a book that doesn't file under a letter has no name" {
   expect name_of(each("", "Толстой", "50 Cent", "?"), "101 Camels") is none
   expect name_of("", "") is none
-}
-
-test "suggests the marks in the Cutter table's own examples" {
-  authors = ["IBM", "Idaho", "Import", "Sadron", "Shillingburg", "Symposium", "Campbell", "Cyert"]
-  expect authors.map(author => "{name(author).suggested_mark()}").join(" ")
-    == "I26 I33 I47 S23 S55 S96 C36 C94"
-}
-
-test "a short name has a mark too" {
-  expect "{name("X").suggested_mark()} {name("Li").suggested_mark()}" == "X3 L5"
-}
-
-test "any author and title have a mark or no name" (author: Text, title: Text) {
-  if name_of(author, title) is some(found) { expect found.suggested_mark().digits != "" }
 }

@@ -100,7 +100,7 @@ fn coin_in_gap(
   }
 
   gap = gap_at(place, shelf)
-  wanted = titles.map(title => title.name.suggested_mark())
+  wanted = titles.map(title => cutter.mark_for(title.name))
   if wanted.find_where(mark => not gap.has_room(mark.initial)) is some(at) {
     proof gap_has_neighbors(titles[at].name, shelf, place)
     fail no_room(titles[at], wanted[at], shelf.get(place - 1), shelf.get(place))
