@@ -1,15 +1,16 @@
 // Gives an author mark to each new title in a packing list, where a ? stands in for its mark. This
 // file writes the marks into the list's lines. The parts find them, starting from subjects.stet,
 // and mark_rules.stet says what makes one right.
-part coining/subjects, coining/titles, coining/shelves, coining/lending, coining/gaps
-part coining/refusals, coining/mark_rules, proofs/coining, proofs/gaps
+part coining/subjects, coining/shelves, coining/lending, coining/gaps, coining/refusals
+part coining/mark_rules, proofs/coining, proofs/gaps
 
 import ./call_number { Mark, Subject }
 import ./cutter
-import ./filing { Author, Card, Name, Title }
+import ./filing { Author, Name }
 import ./marks { Gap }
 import ./packing_list { Entry, Refusal }
 import ./typing
+import ./works { Card, Work }
 
 // Returns the list with a mark in place of each ?.
 pub fn coin(list: Str) -> Text {

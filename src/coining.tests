@@ -219,7 +219,7 @@ test "a book with no author that files just as a borrower does is its copy, in e
     == "M6 M6 M6"
 }
 
-test "a book with no author stays a copy of its namesake's, whatever spaces are in their titles" {
+test "a book with no author stays a copy of the one that it files with, whatever their spaces" {
   expect marks_for([
     "551 L4 | L'Eau | {each("L'Eau", "L' Eau")}",
     "551 ? | | {each("L'Eau", "L' Eau")}",
@@ -482,7 +482,7 @@ fn Spaced.is_volume_of(self, other: Spaced) -> Bool {
 // Where the book would file if it were the only one.
 fn name_alone(line: Str) -> Name? {
   entry = packing_list.entries(line)[0]
-  filing.card_of(entry.author, entry.title).name()
+  works.card_of(entry.author, entry.title).name()
 }
 
 test "any list is coined as if each title were always typed in its earliest spelling" (

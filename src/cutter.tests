@@ -1,5 +1,7 @@
+import ./works
+
 fn suggested(author: Str, title: Str = "") -> Mark? {
-  mark_for(try filing.card_of(author, title).name())
+  mark_for(try works.card_of(author, title).name())
 }
 
 fn marks_for(authors: [Str]) -> Text {

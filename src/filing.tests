@@ -1,7 +1,8 @@
 import ./cutter
-import ./samples { Piece, TitlePart }
+import ./samples { Piece }
+import ./works
 
-fn name_of(author: Str, title: Str) -> Name? { card_of(author, title).name() }
+fn name_of(author: Str, title: Str) -> Name? { works.card_of(author, title).name() }
 
 fn name(author: Str, title: Str = "") -> Name {
   name_of(author, title) else panic("it begins with a letter")
@@ -46,12 +47,6 @@ test "a word that only looks like an article isn't dropped" {
   expect letter_for("The £ in Your Pocket") == "I"
 }
 
-test "case and spacing may differ between two spellings of a title, but not its words or signs" {
-  expect name("Ngũgĩ, J.", "Weep  Not") == name("NGUGI,J", "weep not")
-  expect name("Ali", "C") != name("Ali", "C++")
-  expect name("Ali", "A Camel") != name("Ali", "The Camel")
-}
-
 test "every kind of apostrophe is the same, wherever it is" {
   apostrophe = each([
     "‘",
@@ -85,25 +80,6 @@ test "names that look the same are the same" (author: List<Piece>, title: List<P
   (plain_author, odd_author) = samples.typed_twice(author)
   (plain_title, odd_title) = samples.typed_twice(title)
   expect name_of(odd_author, odd_title) == name_of(plain_author, plain_title)
-}
-
-test "a title is the same in capitals, and with any spaces around its signs" (pieces: List<Piece>) {
-  title = "Camels " + samples.typed_twice(pieces).0
-  expect name("Ali", title.replace(":", each(" :", ": ", " : "))) == name("Ali", title)
-  expect name("Ali", unicode.upper(title)) == name("Ali", title)
-  expect name("Ali", "İki {title}") == name("Ali", "iki {title}")
-}
-
-test "a title is the same, however each of its signs is typed" (parts: List<TitlePart>) {
-  author = each("Ali", "")
-  space = each("", " ")
-  expect name_of(author, parts.map(part => part.typed()).join(space))
-    == name_of(author, parts.map(part => part.plain()).join(space))
-}
-
-test "any other two signs tell titles apart" {
-  signs = ["", " ", "'", "''", "\"", "‹", "-", "_", "~", ".", "..", "...", ":", "+", "++"]
-  expect Set.of(signs.map(sign => name("Ali", "Lions{sign}Life"))).size == signs.size
 }
 
 // Unicode's five blocks of accents, and then some from Cyrillic, N'Ko, Ethiopic and Coptic.

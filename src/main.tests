@@ -264,7 +264,8 @@ test "coin borrows no mark that has the wrong letter or no digit" with scenarios
   })
 }
 
-test "coin lends nothing between namesakes, or to or from a book with no author" with scenarios {
+test "coin lends nothing to another author with the surname, or to or from a book with no author"
+    with scenarios {
   input = """
     599.63 M42 | Mbiti, Joy | Camels of the North
     398.2 ? | Mbiti, John | Proverbs

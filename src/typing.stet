@@ -20,6 +20,11 @@ pub fn looks_blank(text: Str) -> Bool {
   text.chars.all(c => c.is_space() or unicode.is_default_ignorable(c))
 }
 
+pub fn is_space_or_sign(c: Char) -> Bool { c.is_space() or unicode.is_punctuation_or_symbol(c) }
+
+// Folding case takes ŉ and ẚ apart, and the apostrophes that come out have to be plain too.
+pub fn with_plain_apostrophes(folded: Str) -> Text { folded.replace("ʼ", "'").replace("ʾ", "'") }
+
 fn is_apostrophe(c: Char) -> Bool {
   match c {
     '‘' | '’' | '‛' | '＇' => true

@@ -146,42 +146,15 @@ pub spec fn same_author(book: Entry, entries: [Entry]) -> [Entry] {
   entries.filter(other => author_of(other) == author_of(book))
 }
 
-// A book files at the earliest of its title's spellings in its collection and subject.
 pub spec fn name_of(book: Entry, subject: [Entry]) -> Name? {
   opaque
-  title = card_of(book).title
-  cards = subject.map(card_of)
-  namesake_name(title, cards) else earliest_name(title, cards)
-}
-
-pub spec fn earliest_name(title: Title, cards: [Card]) -> Name? {
-  earliest_of(cards.map(card => if card.title == title { card.name() } else { none }))
-}
-
-// A title with no author files with the same title by an author who's named for it, if any.
-pub spec fn namesake_name(title: Title, cards: [Card]) -> Name? {
-  earliest_of(cards.map(card => namesake_for(title, card, cards)))
-}
-
-pub spec fn namesake_for(title: Title, card: Card, cards: [Card]) -> Name? {
-  if card.without_author() == title { earliest_name(card.by_namesake(), cards) } else { none }
-}
-
-pub spec fn earliest_of(names: [Name?]) -> Name? {
-  claim result is none or names.has(result)
-  claim every other in names {
-    if other is some(name) { result is some(first) and first <= name }
-  }
-
-  last = names.last() else return none
-  before = earliest_of(names[..names.size - 1]) else return last
-  if last is some(name) and name < before { name } else { before }
+  works.name_of(card_of(book).work, subject.map(card_of))
 }
 
 pub spec fn card_of(book: Entry) -> Card {
   opaque
-  (spelling, words) = filing.spelling_and_words(book.title)
-  Card { title: Title { author: author_of(book), spelling }, words }
+  (spelling, words) = works.spelling_and_words(book.title)
+  Card { work: Work { author: author_of(book), spelling }, words }
 }
 
 pub spec fn author_of(book: Entry) -> Author? {

@@ -12,6 +12,22 @@ data NewTitle { name: Name, line_number: Int }
 Shelved is Ordered
 NewTitle is Ordered
 
+// Returns each of a subject's books with the name that it files by.
+fn file_books(subject: [Entry]) -> List<FiledBook> {
+  claim entries_of(result) == subject and are_named(result)
+
+  cards = subject.map(book => works.card_of(book.author, book.title))
+  prove cards == subject.map(card_of)
+  names = works.names(cards)
+  books = List.filled_by(subject.size, at => FiledBook {
+    entry: subject[at],
+    name: names.get(cards[at].work),
+  })
+
+  prove entries_of(books) == subject
+  books
+}
+
 fn new_titles_in(books: [FiledBook]) -> List<NewTitle> {
   spec subject = entries_of(books)
   proved require are_named(books)

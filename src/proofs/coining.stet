@@ -167,11 +167,11 @@ proof fn files_under_author(book: Entry, subject: [Entry]) {
     name.is_under(author)
   }
 
-  title = card_of(book).title
+  work = card_of(book).work
   cards = subject.map(card_of)
-  if title.author is some(author) {
-    prove namesake_name(title, cards) is none
-    prove if earliest_name(title, cards) is some(name) { name.is_under(author) }
+  if work.author is some(author) {
+    prove works.name_as_copy(work, cards) is none
+    prove if works.earliest_name(work, cards) is some(name) { name.is_under(author) }
   }
 }
 
