@@ -1,5 +1,5 @@
-// Puts each book in the box whose label it fits, and shifts the labels' borders if a box is too
-// full.
+// Repacks the boxes that already have labels. Each book goes in the box whose label it fits, and
+// the borders shift if a box is too full.
 part proofs/repacking
 
 import ./borders { Border, Place, is_below }
@@ -8,6 +8,19 @@ import ./cuts { Shelf, Spot, Stretch }
 import ./packing_list { Book, BookBox, all_books, book_lines, is_printable }
 import ./sorting { Capacity }
 import ./typing
+
+// The boxes and piles as they're listed, and the labels before and after. `sort`, `moves` and
+// `ranges` each print one side of this.
+pub data Repacking { listed: List<BookBox>, present: List<BoxLabel>, labels: List<BoxLabel> }
+
+pub fn Repacking.new(
+  take listed: List<BookBox>,
+  take present: List<BoxLabel>,
+  per_box: Capacity?,
+) -> Repacking {
+  labels = relabel(listed, present, per_box)
+  Repacking { listed, present, labels }
+}
 
 // A book, and where it's listed. `home` is the position of that box's label, or none for a pile.
 // `source` is the name of the box or the pile.
@@ -79,8 +92,10 @@ pub fn relabel(listed: [BookBox], labels: [BoxLabel], per_box: Capacity?) -> Lis
   }
 
   // New boxes are as few as they can be, and filling them refuses a book with too many copies.
-  packing = best
-    else fail TooFewBoxes { needed: sorting.repack(listed, capacity).size, labeled: labels.size }
+  packing = best else fail TooFewBoxes {
+    needed: sorting.fill_new_boxes(listed, capacity).size,
+    labeled: labels.size,
+  }
 
   relabeled = labels_for(books, labels, packing)
   proof if are_joined(labels) {
@@ -162,7 +177,7 @@ fn border_at(books: [Book], cut: Int, present: Border) -> Border {
 }
 
 // Returns the list with every labeled box, and no piles.
-pub fn sort_list(listed: [BookBox], labels: [BoxLabel]) -> Text {
+pub fn repacked_list(listed: [BookBox], labels: [BoxLabel]) -> Text {
   // The books' lines that go out are the ones that were read, each just as many times.
   claim if are_joined(labels)
       and (every box in listed { is_printable(box) })

@@ -230,17 +230,15 @@ test "sort, moves and ranges all describe the best packing" (
       continue
     }
 
-    labels = relabel(listed, present, capacity)
-    sheet = box_labels.format(labels)
-    sorted = sort_list(listed, labels)
+    plan = Repacking(listed, present, capacity)
+    sheet = box_labels.format(plan.labels)
+    sorted = repacked_list(plan.listed, plan.labels)
     expect sheet == library.sheet(best.labels)
     expect sorted == library.sorted_list(best)
-    library.follow(report.repacking_moves(listed, present, labels), best)
+    library.follow(report.repacking_moves(plan), best)
 
     // What's printed serves for the next run, which has nothing to do.
-    next = box_labels.parse(sheet)
-    repacked = packing_list.parse(sorted)
-    expect report.repacking_moves(repacked, next, relabel(repacked, next, capacity))
-      == library.names.map(name => "{name}: in order\n").join("")
+    next = Repacking(packing_list.parse(sorted), box_labels.parse(sheet), capacity)
+    expect report.repacking_moves(next) == library.names.map(name => "{name}: in order\n").join("")
   }
 }

@@ -2,7 +2,7 @@
 import ./box_labels { BoxLabel }
 import ./moves
 import ./packing_list { BookBox }
-import ./repacking { Listing }
+import ./repacking { Listing, Repacking }
 
 pub fn moves_for(boxes: [BookBox]) -> Text { boxes.map(box => moves_for_box(box, Map())).join("") }
 
@@ -23,10 +23,11 @@ fn moves_for_box(box: BookBox, sources: Map<Int, Text>) -> Text {
 
 // Says which books to take out of the labeled boxes, how to put each box in order, and which boxes
 // need new labels.
-pub fn repacking_moves(listed: [BookBox], old_labels: [BoxLabel], labels: [BoxLabel]) -> Text {
+pub fn repacking_moves(plan: Repacking) -> Text {
+  labels = plan.labels
   var had = List.filled(labels.size, List<Listing>())
   var gets = List.filled(labels.size, List<Listing>())
-  for listing in repacking.listings(listed, labels) {
+  for listing in repacking.listings(plan.listed, labels) {
     if listing.home is some(home) { had[home].push(listing) }
     gets[box_labels.box_for(labels, listing.book.number)].push(listing)
   }
@@ -35,7 +36,7 @@ pub fn repacking_moves(listed: [BookBox], old_labels: [BoxLabel], labels: [BoxLa
   for box, listings in had { text.add(taken_out(labels, box, listings)) }
   for box, listings in gets { text.add(put_in(labels, box, listings)) }
   for box, label in labels {
-    if not label.is_same_as(old_labels[box]) {
+    if not label.is_same_as(plan.present[box]) {
       text.add("{label.name}: new label: {label.wording()}\n")
     }
   }

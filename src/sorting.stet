@@ -12,12 +12,12 @@ pub fn sort_list(list: Str, per_box: Capacity?) -> Text {
     is_permutation(book_lines(result), list.lines().filter(line => is_book_line(line)))
   }
 
-  // They go out in the sorted order, and only reading or repacking can refuse a list.
+  // They go out in the sorted order, and only reading or filling new boxes can refuse a list.
   claim if packing_list.parse(list) returns listed {
     if per_box is some(capacity) {
-      succeeds == (repack(listed, capacity) succeeds)
+      succeeds == (fill_new_boxes(listed, capacity) succeeds)
         and if succeeds {
-          book_lines(result) == all_books(repack(listed, capacity)).map(book => book.text)
+          book_lines(result) == all_books(fill_new_boxes(listed, capacity)).map(book => book.text)
         }
     } else {
       succeeds and book_lines(result) == all_books(sort_each(listed)).map(book => book.text)
@@ -25,7 +25,12 @@ pub fn sort_list(list: Str, per_box: Capacity?) -> Text {
   }
 
   boxes = packing_list.parse(list)
-  sorted = if per_box is some(capacity) { repack(boxes, capacity) } else { sort_each(boxes) }
+  sorted = if per_box is some(capacity) {
+    fill_new_boxes(boxes, capacity)
+  } else {
+    sort_each(boxes)
+  }
+
   prove every box in sorted { is_printable(box) }
   packing_list.format(sorted)
 }
@@ -55,7 +60,7 @@ pub type Capacity = Int where it >= 1, "must be at least 1"
 
 // Sorts all the books together, and fills new boxes with them. Copies of a call number go in the
 // same box, since no label could tell two boxes that shared one apart.
-pub fn repack(boxes: [BookBox], capacity: Capacity) -> List<BookBox> {
+pub fn fill_new_boxes(boxes: [BookBox], capacity: Capacity) -> List<BookBox> {
   claim if succeeds {
     is_permutation(all_books(result), all_books(boxes)) and is_in_shelf_order(all_books(result))
   }

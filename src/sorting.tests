@@ -11,11 +11,11 @@ test "new boxes are as full as they can be, and can be labeled" (
 ) {
   boxes = packing_list.parse(classes.map(class => "{class} A1\n").join(""))
   if classes.any(class => classes.count(other => other == class) > capacity) {
-    expect repack(boxes, capacity) fails Refusal { .. }
+    expect fill_new_boxes(boxes, capacity) fails Refusal { .. }
     return
   }
 
-  packed = repack(boxes, capacity)
+  packed = fill_new_boxes(boxes, capacity)
   expect ranges.labels(packed).size == packed.size
   for at in 1..packed.size {
     next = packed[at].books[0].number
