@@ -4,9 +4,9 @@
 //     Box 2: empty
 //     Box 3: from J 599.63 M43
 import ./borders { Border, Place, is_below, open_end, open_start }
+import ./box_names
 import ./call_number { CallNumber }
 import ./packing_list { Refusal }
-import ./typing
 
 // Each box starts where the one before it ends. A spare ends there too, so nothing fits it.
 pub data BoxLabel { name: Text, start: Border, end: Border }
@@ -121,11 +121,16 @@ pub fn parse(text: Str) -> List<BoxLabel> {
     packing_list.check_characters(line, line_number)
     if line.is_blank() { continue }
 
-    label = parse_line(line, reached) catch mistake {
-      fail Refusal { line_number, reason: mistake.message }
+    label = parse_line(line, reached) catch e {
+      reason = match e {
+        Mistake(mistake) => mistake.message
+        box_names.Mistake(mistake) => mistake.message
+      }
+
+      fail Refusal { line_number, reason }
     }
 
-    if not names.add(typing.normalize(label.name)) {
+    if not names.add(box_names.key(label.name)) {
       fail Refusal { line_number, reason: "{label.name} is labeled twice" }
     }
 
@@ -144,8 +149,6 @@ pub fn parse(text: Str) -> List<BoxLabel> {
 
 table Mistake | message: Str {
   not_a_label | "expected a label, as in Box 1: from 300, before J 599.63"
-  bad_name    | "expected a box's name before the colon, with any brackets in pairs"
-  book_name   | packing_list.book_as_name
   bad_border  | "expected a call number or its beginning, as in J, 599.63 or J 599.63 M4"
   backward    | "the range runs backward, since it has to end after it starts"
   gap         | "there's a gap before this range, which no label covers"
@@ -162,8 +165,7 @@ fn parse_line(line: Str, reached: Border) -> BoxLabel {
 
   (before_colon, some(range)) = line.cut_last(':') else fail Mistake.not_a_label
   name = before_colon.trim()
-  if not packing_list.is_box_name(name) { fail Mistake.bad_name }
-  if packing_list.looks_like_book(name) { fail Mistake.book_name }
+  if box_names.mistake_in(name, :label) is some(mistake) { fail mistake }
   if range.trim() == "empty" { return BoxLabel { name, start: reached, end: reached } }
 
   var (start, end) = parse_range(range)

@@ -36,7 +36,7 @@ test "a border has to be the beginning of a call number" {
 
 test "a name has to be one that a heading could have" {
   expect refusal_of("{each("", " \u{200e}", "A]", "[A")}: all call numbers")
-    == "1: {Mistake.bad_name.message}"
+    == "1: {box_names.Mistake.bad_label.message}"
   expect refusal_of("A: empty\rB: all call numbers") == "1: the line has a control character in it"
 }
 

@@ -4,6 +4,7 @@
 //     J 599.63 M42 v.2 | Mwangi, Grace | Camels of the North
 part proofs/packing_list
 
+import ./box_names
 import ./call_number { CallNumber, Draft }
 import ./typing
 
@@ -164,21 +165,19 @@ fn parse_line(line: Str, line_number: Int, edit names: Set<Text>) -> Line {
 
   check_characters(line, line_number)
   if line.is_blank() { return :blank }
-  if line.trim().strip_prefix("[") is some(rest) {
-    if looks_like_book(rest) { fail Refusal { line_number, reason: book_as_name } }
-    if rest.strip_suffix("]") is some(inside) and is_box_name(inside) {
-      name = inside.trim()
-      if not names.add(typing.normalize(name)) {
-        fail Refusal { line_number, reason: "{name} is listed twice" }
-      }
-
-      return :heading(name)
-    }
-
-    fail Refusal { line_number, reason: "expected a box's name in brackets, as in [Box 1]" }
+  rest = line.trim().strip_prefix("[") else return :book
+  inside = rest.strip_suffix("]")
+  if box_names.mistake_in(inside else rest, :heading) is some(mistake) {
+    fail Refusal { line_number, reason: mistake.message }
   }
 
-  :book
+  name = inside?.trim()
+    else fail Refusal { line_number, reason: box_names.Mistake.bad_heading.message }
+  if not names.add(box_names.key(name)) {
+    fail Refusal { line_number, reason: "{name} is listed twice" }
+  }
+
+  :heading(name)
 }
 
 pub fn check_characters(line: Str, line_number: Int) {
@@ -191,29 +190,6 @@ pub fn check_characters(line: Str, line_number: Int) {
   if line.contains("\u{2028}") or line.contains("\u{2029}") {
     fail Refusal { line_number, reason: "the line has a line or paragraph separator in it" }
   }
-}
-
-pub const book_as_name =
-  "this looks like a book, and a box's name can't begin with a call number and a |"
-
-// A box can't have such a name, or a book's line that was put in brackets would be lost.
-pub fn looks_like_book(name: Str) -> Bool {
-  (number, some(_)) = name.cut('|') else return false
-  _ = call_number.parse_draft(typing.normalize(number)) catch _ { return false }
-  true
-}
-
-// A heading's first bracket has to stay open until its last. Otherwise the line may be a book's, as
-// in "[599.63] M42 | Mwangi | Camels [large print]".
-pub fn is_box_name(inside: Str) -> Bool {
-  var depth = 0
-  for c in inside.bytes {
-    if c == '[' { depth += 1 }
-    if c == ']' { depth -= 1 }
-    if depth < 0 { return false }
-  }
-
-  depth == 0 and not typing.looks_blank(inside)
 }
 
 pub fn format(boxes: [BookBox]) -> Text {

@@ -4,10 +4,10 @@ part proofs/repacking
 
 import ./borders { Border, Place, is_below }
 import ./box_labels { BoxLabel, are_joined, fits, says_the_same }
+import ./box_names
 import ./cuts { Shelf, Spot, Stretch }
 import ./packing_list { Book, BookBox, all_books, book_lines, is_printable }
 import ./sorting { Capacity }
-import ./typing
 
 // The boxes and piles as they're listed, and the labels before and after. `sort`, `moves` and
 // `ranges` each print one side of this.
@@ -31,10 +31,10 @@ pub fn listings(listed: [BookBox], labels: [BoxLabel]) -> List<Listing> {
   claim result.map(listing => listing.book) == all_books(listed)
 
   var homes = Map<Text, Int>()
-  for at, label in labels { homes[typing.normalize(label.name)] = at }
+  for at, label in labels { homes[box_names.key(label.name)] = at }
 
   listed.flat_map(box => {
-    home = homes.get(typing.normalize(box.title()))
+    home = homes.get(box_names.key(box.title()))
     source = if home is some(at) { labels[at].name } else { box.title() }
     box.books.map(book => Listing { book, home, source })
   })
