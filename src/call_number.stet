@@ -83,10 +83,12 @@ pub table Mistake | message: Str {
 // A call number that may have a ? in place of its mark, as a new title's does.
 pub data Draft { collection: Collection, subject: Subject, mark: Mark?, volume: Volume }
 
-pub fn parse(text: Str) -> CallNumber {
-  Draft { collection, subject, mark, volume } = parse_draft(text)
+pub fn Draft.finish(take self) -> CallNumber {
+  Draft { collection, subject, mark, volume } = take self
   CallNumber { collection, subject, mark: mark else fail Mistake.no_mark_yet, volume }
 }
+
+pub fn parse(text: Str) -> CallNumber { parse_draft(text).finish() }
 
 pub fn parse_draft(text: Str) -> Draft {
   claim if succeeds and result.mark is none { text.has('?') }

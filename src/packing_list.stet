@@ -63,28 +63,30 @@ pub fn parse(text: Str) -> List<BookBox> {
     }
   }
 
-  var boxes = List<BookBox>(), names = Set<Text>()
-  for at, line in text.lines() {
+  lines = text.lines()
+  var boxes = List<BookBox>()
+  read_lines(lines, (at, content) => {
+    invariant every done in lines[..at] { not is_book_in_brackets(done) }
     invariant all_books(boxes).map(book => book.text)
-      == text.lines()[..at].filter(done => is_book_line(done))
+      == lines[..at].filter(done => is_book_line(done))
     invariant every box in boxes {
-      is_printable(box) and every book in box.books { is_read_from(book, text.lines()) }
+      is_printable(box) and every book in box.books { is_read_from(book, lines) }
     }
 
     line_number = at + 1
-    match parse_line(line, line_number, edit names) {
+    match take content {
       :blank => {}
       :heading(name) => boxes.push(BookBox { name, books: [] })
-      :book => {
-        number = call_number.parse(line.cut('|').0) catch mistake {
+      :book(draft) => {
+        number = draft.finish() catch mistake {
           fail Refusal { line_number, reason: mistake.message }
         }
 
         if boxes.is_empty() { boxes.push(BookBox { name: none, books: [] }) }
-        boxes[boxes.size - 1].books.push(Book { line_number, text: line, number })
+        boxes[boxes.size - 1].books.push(Book { line_number, text: lines[at], number })
       }
     }
-  }
+  })
 
   boxes
 }
@@ -101,28 +103,17 @@ pub data Entry { line_number: Int, number: Draft, author: Str, title: Str }
 
 // Reads the books of all the boxes together.
 pub fn entries(text: Str) -> List<Entry> {
-  spec lines = text.lines()
-  claim if succeeds { are_entries_for(result, lines, lines.size) }
+  claim if succeeds { are_entries_for(result, text.lines(), text.lines().size) }
 
-  var entries = List<Entry>(), names = Set<Text>()
-  for at, line in text.lines() {
+  lines = text.lines()
+  var entries = List<Entry>()
+  read_lines(lines, (at, content) => {
     invariant are_entries_for(entries, lines, at)
 
-    line_number = at + 1
-    if parse_line(line, line_number, edit names) is not :book { continue }
-
-    fields = line.split_n('|', 3)
-    number = call_number.parse_draft(fields[0]) catch mistake {
-      fail Refusal { line_number, reason: mistake.message }
-    }
-
-    entries.push(Entry {
-      line_number,
-      number,
-      author: fields.get(1) else "",
-      title: fields.get(2) else "",
-    })
-  }
+    :book(number) = take content else return
+    (author, title) = (lines[at].cut('|').1 else "").cut('|')
+    entries.push(Entry { line_number: at + 1, number, author, title: title else "" })
+  })
 
   entries
 }
@@ -155,17 +146,36 @@ pub spec fn draft_on(line: Str) -> Draft? {
   if call_number.parse_draft(line.cut('|').0) returns number { number } else { none }
 }
 
-type Line = blank | heading(Text) | book
+type Content = blank | heading(Text) | book(Draft)
+
+// Passes on each line's position and what it holds, as far as the first that can't be read.
+fn read_lines<E>(lines: [Str], visit: fn(Int, take Content) fails E) {
+  var names = Set<Text>()
+  for at, line in lines { visit(at, parse_line(line, at + 1, edit names)) }
+}
 
 // `names` has the names of the boxes so far.
-fn parse_line(line: Str, line_number: Int, edit names: Set<Text>) -> Line {
-  claim if succeeds { (result is :book) == is_book_line(line) }
+fn parse_line(line: Str, line_number: Int, edit names: Set<Text>) -> Content {
+  claim if succeeds { (result is :book(_)) == is_book_line(line) }
+  claim if succeeds and result is :book(number) { draft_on(line) == number }
   claim if succeeds { not is_book_in_brackets(line) }
   claim if succeeds and result is :heading(name) and not line.has('\n') { not name.has('\n') }
 
   check_characters(line, line_number)
   if line.is_blank() { return :blank }
-  rest = line.trim().strip_prefix("[") else return :book
+  if line.trim().strip_prefix("[") is some(rest) {
+    return :heading(parse_heading(rest, line_number, edit names))
+  }
+
+  number = call_number.parse_draft(line.cut('|').0) catch mistake {
+    fail Refusal { line_number, reason: mistake.message }
+  }
+
+  :book(number)
+}
+
+// `rest` is what follows the opening bracket.
+fn parse_heading(rest: Str, line_number: Int, edit names: Set<Text>) -> Text {
   inside = rest.strip_suffix("]")
   if box_names.mistake_in(inside else rest, :heading) is some(mistake) {
     fail Refusal { line_number, reason: mistake.message }
@@ -177,7 +187,7 @@ fn parse_line(line: Str, line_number: Int, edit names: Set<Text>) -> Line {
     fail Refusal { line_number, reason: "{name} is listed twice" }
   }
 
-  :heading(name)
+  name
 }
 
 pub fn check_characters(line: Str, line_number: Int) {
