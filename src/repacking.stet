@@ -7,7 +7,7 @@ import ./box_labels { BoxLabel, are_joined, fits, says_the_same }
 import ./box_names
 import ./cuts { Shelf, Spot, Stretch }
 import ./packing_list { Book, BookBox, all_books, book_lines, is_printable }
-import ./sorting { Capacity }
+import ./sorting { Capacity, is_sorted }
 
 // The boxes and piles as they're listed, and the labels before and after. `sort`, `moves` and
 // `ranges` each print one side of this.

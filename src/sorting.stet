@@ -136,6 +136,8 @@ fn boxful(books: [Book], capacity: Capacity) -> Size {
   count
 }
 
+pub spec fn is_sorted(books: [Book]) -> Bool { books.sorted((a, b) => a.number < b.number) }
+
 pub spec fn is_in_shelf_order(books: [Book]) -> Bool {
   every at in 1..books.size { books[at - 1].number <= books[at].number }
 }

@@ -1,8 +1,6 @@
 // How labels and cuts in the sorted books stand for each other.
 part of repacking
 
-spec fn is_sorted(books: [Book]) -> Bool { books.sorted((a, b) => a.number < b.number) }
-
 spec fn below(books: [Book], place: Place) -> Int {
   books.count(book => is_below(book.number, place))
 }

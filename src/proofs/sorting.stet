@@ -1,8 +1,6 @@
 // Why new boxes never part copies, and are only refused if they'd have to.
 part of sorting
 
-spec fn is_sorted(books: [Book]) -> Bool { books.sorted((a, b) => a.number < b.number) }
-
 // True if a box can end here without parting copies.
 spec fn is_break(books: [Book], at: Int) -> Bool {
   0 <= at <= books.size and every left in 0..at {
