@@ -197,7 +197,7 @@ pub fn check_characters(line: Str, line_number: Int) {
   }
 
   // So would these, which some editors write for a soft return.
-  if line.contains("\u{2028}") or line.contains("\u{2029}") {
+  if not line.is_ascii() and (line.contains("\u{2028}") or line.contains("\u{2029}")) {
     fail Refusal { line_number, reason: "the line has a line or paragraph separator in it" }
   }
 }

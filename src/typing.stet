@@ -5,6 +5,7 @@ import unicode
 // invisible characters. Names are compared and filed in this form.
 pub fn normalize(text: Str) -> Text {
   var visible = ""
+  visible.reserve(text.size)
   for c in text.chars {
     if is_apostrophe(c) {
       visible.push('\'')
