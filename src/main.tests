@@ -170,17 +170,33 @@ test "moves reports on loose books and on an empty box" with scenarios {
   })
 }
 
+// Runs `coin`, and compares all that it prints. In `list`, ?=M42 stands for a ? that has to become
+// M42.
+fn expect_coined(list: Str) {
+  input = list.lines().map(line => match line.cut_text("?=") {
+    (before, some(marked)) => "{before}?{marked[marked.find_or_end(' ')..]}"
+    (_, none) => "{line}"
+  })
+
+  with_tool(() => {
+    expect run_command("coin", input: input.join("\n")) == printed(list.replace("?=", "").lines())
+  })
+}
+
 test "coin changes only the ? that stands for a mark" with scenarios {
+  expect_coined("""
+    [Box?]
+    j 599.630 M420 | Mbiti | Why?
+
+    J 599.63  ?=M425 v.2|Muli|Who?
+    J 599.63 M43 | Mwangi
+    """)
+}
+
+test "the other commands refuse a book that has no mark" with scenarios {
   input =
     "[Box?]\nj 599.630 M420 | Mbiti | Why?\n\nJ 599.63  ? v.2|Muli|Who?\nJ 599.63 M43 | Mwangi"
   with_tool(() => {
-    expect run_command("coin", input: input) == printed([
-      "[Box?]",
-      "j 599.630 M420 | Mbiti | Why?",
-      "",
-      "J 599.63  M425 v.2|Muli|Who?",
-      "J 599.63 M43 | Mwangi",
-    ])
     expect run_command(each("sort", "moves", "spines", "ranges"), input: input)
       == refused("line 4: the book has no author mark yet, so run the coin command first")
   })
@@ -188,280 +204,149 @@ test "coin changes only the ? that stands for a mark" with scenarios {
 
 test "coin gives an author's first book in a subject the mark that the author has elsewhere"
     with scenarios {
-  input = """
+  expect_coined("""
     J 599.63 M42 | Mbiti, Joy | Camels of the North
     J 398.2 A23 | Abdi, Hawa | Tales from the Well
-    J 398.2 ? | Mbiti, Joy | Hare and Hyena
+    J 398.2 ?=M42 | Mbiti, Joy | Hare and Hyena
     J 398.2 O34 | Odhiambo, Tom | Lake Stories
-    """
-  with_tool(() => {
-    expect run_command("coin", input: input) == printed([
-      "J 599.63 M42 | Mbiti, Joy | Camels of the North",
-      "J 398.2 A23 | Abdi, Hawa | Tales from the Well",
-      "J 398.2 M42 | Mbiti, Joy | Hare and Hyena",
-      "J 398.2 O34 | Odhiambo, Tom | Lake Stories",
-    ])
-  })
+    """)
 }
 
 test "coin borrows from any collection and box, however the author and the mark are spelled"
     with scenarios {
-  input = """
+  expect_coined("""
     [Gifts]
-    J 599.63 ? | MBÍTI,Joy | Young Camels
+    J 599.63 ?=M42 | MBÍTI,Joy | Young Camels
 
     [Box 1]
     599.63 m420 v.3 | Mbiti, Joy | Camels of the North
-    """
-  with_tool(() => {
-    expect run_command("coin", input: input) == printed([
-      "[Gifts]",
-      "J 599.63 M42 | MBÍTI,Joy | Young Camels",
-      "",
-      "[Box 1]",
-      "599.63 m420 v.3 | Mbiti, Joy | Camels of the North",
-    ])
-  })
+    """)
 }
 
 test "coin borrows the lowest of an author's marks" with scenarios {
-  input = """
+  expect_coined("""
     510 M5 | Mbiti, Joy | Counting
     520 M42 | Mbiti, Joy | Stars
     530 M419 | Mbiti, Joy | Light
-    540 ? | Mbiti, Joy | Salt
-    """
-  with_tool(() => {
-    expect run_command("coin", input: input) == printed([
-      "510 M5 | Mbiti, Joy | Counting",
-      "520 M42 | Mbiti, Joy | Stars",
-      "530 M419 | Mbiti, Joy | Light",
-      "540 M419 | Mbiti, Joy | Salt",
-    ])
-  })
+    540 ?=M419 | Mbiti, Joy | Salt
+    """)
 }
 
 test "coin borrows no mark that has the wrong letter or no digit" with scenarios {
-  input = """
+  expect_coined("""
     510 K5 | Mbiti, Joy | Counting
     520 M | Mbiti, Joy | Stars
     530 M0 | Mbiti, Joy | Light
     540 M7 | Mbiti, Joy | Salt
-    550 ? | Mbiti, Joy | Rocks
+    550 ?=M7 | Mbiti, Joy | Rocks
     510 A | Abdi, Hawa | Adding
-    560 ? | Abdi, Hawa | Fossils
-    """
-  with_tool(() => {
-    expect run_command("coin", input: input) == printed([
-      "510 K5 | Mbiti, Joy | Counting",
-      "520 M | Mbiti, Joy | Stars",
-      "530 M0 | Mbiti, Joy | Light",
-      "540 M7 | Mbiti, Joy | Salt",
-      "550 M7 | Mbiti, Joy | Rocks",
-      "510 A | Abdi, Hawa | Adding",
-      "560 A23 | Abdi, Hawa | Fossils",
-    ])
-  })
+    560 ?=A23 | Abdi, Hawa | Fossils
+    """)
 }
 
 test "coin lends nothing to another author with the surname, or to or from a book with no author"
     with scenarios {
-  input = """
+  expect_coined("""
     599.63 M42 | Mbiti, Joy | Camels of the North
-    398.2 ? | Mbiti, John | Proverbs
+    398.2 ?=M35 | Mbiti, John | Proverbs
     916 M2 | | Maps
-    912 ? | | Maps
-    913 ? | Maps | Old Roads
+    912 ?=M37 | | Maps
+    913 ?=M37 | Maps | Old Roads
     636 M6 | Milk | Goats
-    637 ? | | Milk
-    """
-  with_tool(() => {
-    expect run_command("coin", input: input) == printed([
-      "599.63 M42 | Mbiti, Joy | Camels of the North",
-      "398.2 M35 | Mbiti, John | Proverbs",
-      "916 M2 | | Maps",
-      "912 M37 | | Maps",
-      "913 M37 | Maps | Old Roads",
-      "636 M6 | Milk | Goats",
-      "637 M55 | | Milk",
-    ])
-  })
+    637 ?=M55 | | Milk
+    """)
 }
 
 test "coin gives volumes and copies their title's mark, borrowed or not" with scenarios {
-  input = """
+  expect_coined("""
     599.63 M42 | Mbiti, Joy | Camels of the North
     398.2 M6 v.1 | Mbiti, Joy | Hare and Hyena
-    398.2 ? v.2 | Mbiti, Joy | Hare and Hyena
-    823 ? v.1 | Mbiti, Joy | The Long Walk
-    823 ? v.2 | Mbiti, Joy | The Long Walk
-    823 ? v.2 | Mbiti, Joy | The Long Walk
-    """
-  with_tool(() => {
-    expect run_command("coin", input: input) == printed([
-      "599.63 M42 | Mbiti, Joy | Camels of the North",
-      "398.2 M6 v.1 | Mbiti, Joy | Hare and Hyena",
-      "398.2 M6 v.2 | Mbiti, Joy | Hare and Hyena",
-      "823 M42 v.1 | Mbiti, Joy | The Long Walk",
-      "823 M42 v.2 | Mbiti, Joy | The Long Walk",
-      "823 M42 v.2 | Mbiti, Joy | The Long Walk",
-    ])
-  })
+    398.2 ?=M6 v.2 | Mbiti, Joy | Hare and Hyena
+    823 ?=M42 v.1 | Mbiti, Joy | The Long Walk
+    823 ?=M42 v.2 | Mbiti, Joy | The Long Walk
+    823 ?=M42 v.2 | Mbiti, Joy | The Long Walk
+    """)
 }
 
 test "coin doesn't lend a mark that it has just coined" with scenarios {
-  input = """
+  expect_coined("""
     J 599.63 M42 | Mbiti, Joy | Camels of the North
-    J 599.63 ? | Muli, Ann | A Calf Called Dust
+    J 599.63 ?=M425 | Muli, Ann | A Calf Called Dust
     J 599.63 M43 | Mwangi, Grace | Hippos
-    J 636.295 ? | Muli, Ann | Milking
-    J 916.762 ? | Mwangi, Grace | Rivers of Kenya
-    J 916.762 ? | Mbiti, Joy | Northern Roads
-    """
-  with_tool(() => {
-    expect run_command("coin", input: input) == printed([
-      "J 599.63 M42 | Mbiti, Joy | Camels of the North",
-      "J 599.63 M425 | Muli, Ann | A Calf Called Dust",
-      "J 599.63 M43 | Mwangi, Grace | Hippos",
-      "J 636.295 M85 | Muli, Ann | Milking",
-      "J 916.762 M43 | Mwangi, Grace | Rivers of Kenya",
-      "J 916.762 M42 | Mbiti, Joy | Northern Roads",
-    ])
-  })
+    J 636.295 ?=M85 | Muli, Ann | Milking
+    J 916.762 ?=M43 | Mwangi, Grace | Rivers of Kenya
+    J 916.762 ?=M42 | Mbiti, Joy | Northern Roads
+    """)
 }
 
 test "coin keeps volumes together, whatever signs a word processor swapped" with scenarios {
-  input = """
+  expect_coined("""
     916 M4 v.1 | Mbiti, Joy | The "Lion" King
-    916 ? v.2 | Mbiti, Joy | The “Lion” King
+    916 ?=M4 v.2 | Mbiti, Joy | The “Lion” King
     823 K5 v.1 | Kimani, Peter | Wait...
-    823 ? v.2 | Kimani, Peter | Wait…
+    823 ?=K5 v.2 | Kimani, Peter | Wait…
     599 O3 v.1 | Odhiambo, Tom | Well-Known Camels
-    599 ? v.2 | Odhiambo, Tom | Well\u{2011}Known Camels
+    599 ?=O3 v.2 | Odhiambo, Tom | Well\u{2011}Known Camels
     920 A7 v.1 | Abdi, Hawa | Lions -- A Life
-    920 ? v.2 | Abdi, Hawa | Lions—A Life
+    920 ?=A7 v.2 | Abdi, Hawa | Lions—A Life
     840 D6 v.1 | Diop, Awa | Le « Lion »
-    840 ? v.2 | Diop, Awa | Le "Lion"
-    """
-  with_tool(() => {
-    expect run_command("coin", input: input) == printed([
-      "916 M4 v.1 | Mbiti, Joy | The \"Lion\" King",
-      "916 M4 v.2 | Mbiti, Joy | The “Lion” King",
-      "823 K5 v.1 | Kimani, Peter | Wait...",
-      "823 K5 v.2 | Kimani, Peter | Wait…",
-      "599 O3 v.1 | Odhiambo, Tom | Well-Known Camels",
-      "599 O3 v.2 | Odhiambo, Tom | Well\u{2011}Known Camels",
-      "920 A7 v.1 | Abdi, Hawa | Lions -- A Life",
-      "920 A7 v.2 | Abdi, Hawa | Lions—A Life",
-      "840 D6 v.1 | Diop, Awa | Le « Lion »",
-      "840 D6 v.2 | Diop, Awa | Le \"Lion\"",
-    ])
-  })
+    840 ?=D6 v.2 | Diop, Awa | Le "Lion"
+    """)
 }
 
 test "coin tells titles apart by their other signs, and files them word by word" with scenarios {
-  input = """
+  expect_coined("""
     005 K5 | Kimani, Peter | C
-    005 ? | Kimani, Peter | C++
+    005 ?=K56 | Kimani, Peter | C++
     920 A7 | Abdi, Hawa | Lions: A Life
-    920 ? | Abdi, Hawa | Lions - A Life
+    920 ?=A23 | Abdi, Hawa | Lions - A Life
     305 M4 | Muli, Ann | Girls Can Build
-    305 ? | Muli, Ann | Girls' Book
-    """
-  with_tool(() => {
-    expect run_command("coin", input: input) == printed([
-      "005 K5 | Kimani, Peter | C",
-      "005 K56 | Kimani, Peter | C++",
-      "920 A7 | Abdi, Hawa | Lions: A Life",
-      "920 A23 | Abdi, Hawa | Lions - A Life",
-      "305 M4 | Muli, Ann | Girls Can Build",
-      "305 M35 | Muli, Ann | Girls' Book",
-    ])
-  })
+    305 ?=M35 | Muli, Ann | Girls' Book
+    """)
 }
 
 test "coin ignores a tie or a tone mark in an author's name" with scenarios {
-  input = """
+  expect_coined("""
     891 T8 | Turgenev, Ivan | Mumu
-    891 ? | T\u{fe20}S\u{fe21}vetaeva, Marina | Poems
+    891 ?=T78 | T\u{fe20}S\u{fe21}vetaeva, Marina | Poems
     896 O4 v.1 | Okara, Gabriel | The Voice
-    896 ? v.2 | O\u{1dc4}kara, Gabriel | The Voice
-    398 ? | O\u{1dc4}kara, Gabriel | River Tales
-    """
-  with_tool(() => {
-    expect run_command("coin", input: input) == printed([
-      "891 T8 | Turgenev, Ivan | Mumu",
-      "891 T78 | T\u{fe20}S\u{fe21}vetaeva, Marina | Poems",
-      "896 O4 v.1 | Okara, Gabriel | The Voice",
-      "896 O4 v.2 | O\u{1dc4}kara, Gabriel | The Voice",
-      "398 O4 | O\u{1dc4}kara, Gabriel | River Tales",
-    ])
-  })
+    896 ?=O4 v.2 | O\u{1dc4}kara, Gabriel | The Voice
+    398 ?=O4 | O\u{1dc4}kara, Gabriel | River Tales
+    """)
 }
 
 test "coin matches a rare capital with its small letter" with scenarios {
-  input = """
+  expect_coined("""
     398 K4 v.1 | Kuku | Kaɽa
-    398 ? v.2 | Kuku | KAⱤA
+    398 ?=K4 v.2 | Kuku | KAⱤA
     636 K7 | Kaɽa, Ann | Goats
-    599 ? | KAⱤA, ANN | Camels
-    """
-  with_tool(() => {
-    expect run_command("coin", input: input) == printed([
-      "398 K4 v.1 | Kuku | Kaɽa",
-      "398 K4 v.2 | Kuku | KAⱤA",
-      "636 K7 | Kaɽa, Ann | Goats",
-      "599 K7 | KAⱤA, ANN | Camels",
-    ])
-  })
+    599 ?=K7 | KAⱤA, ANN | Camels
+    """)
 }
 
 test "coin keeps volumes together, whatever spaces are beside their punctuation" with scenarios {
-  input = """
+  expect_coined("""
     916 M4 v.1 | Mbiti, Joy | L'Afrique
-    916 ? v.2 | Mbiti, Joy | L' Afrique
+    916 ?=M4 v.2 | Mbiti, Joy | L' Afrique
     781 K5 v.1 | Kimani, Peter | Rock 'n' Roll
-    781 ? v.2 | Kimani, Peter | Rock'n'Roll
+    781 ?=K5 v.2 | Kimani, Peter | Rock'n'Roll
     599 O3 v.1 | Odhiambo, Tom | A-Z of Camels
-    599 ? v.2 | Odhiambo, Tom | A -Z of Camels
-    551 ? v.1 | Abdi, Hawa | L'Eau
-    551 ? v.2 | Abdi, Hawa | L' Eau
-    """
-  with_tool(() => {
-    expect run_command("coin", input: input) == printed([
-      "916 M4 v.1 | Mbiti, Joy | L'Afrique",
-      "916 M4 v.2 | Mbiti, Joy | L' Afrique",
-      "781 K5 v.1 | Kimani, Peter | Rock 'n' Roll",
-      "781 K5 v.2 | Kimani, Peter | Rock'n'Roll",
-      "599 O3 v.1 | Odhiambo, Tom | A-Z of Camels",
-      "599 O3 v.2 | Odhiambo, Tom | A -Z of Camels",
-      "551 A23 v.1 | Abdi, Hawa | L'Eau",
-      "551 A23 v.2 | Abdi, Hawa | L' Eau",
-    ])
-  })
+    599 ?=O3 v.2 | Odhiambo, Tom | A -Z of Camels
+    551 ?=A23 v.1 | Abdi, Hawa | L'Eau
+    551 ?=A23 v.2 | Abdi, Hawa | L' Eau
+    """)
 }
 
 test "a space beside an apostrophe makes a second author, but not a second title" with scenarios {
-  input = """
+  expect_coined("""
     916 M5 | Mbiti, Joy | Labor
-    916 ? v.1 | Mbiti, Joy | L'Eau
-    916 ? v.2 | Mbiti, Joy | L' Eau
+    916 ?=M35 v.1 | Mbiti, Joy | L'Eau
+    916 ?=M35 v.2 | Mbiti, Joy | L' Eau
     823 O4 | O'Brien, Pat | Rain
-    823 ? | O' Brien, Pat | Rain
+    823 ?=O23 | O' Brien, Pat | Rain
     637 M6 | Milk | Milk
-    637 ? | | Milk
-    """
-  with_tool(() => {
-    expect run_command("coin", input: input) == printed([
-      "916 M5 | Mbiti, Joy | Labor",
-      "916 M35 v.1 | Mbiti, Joy | L'Eau",
-      "916 M35 v.2 | Mbiti, Joy | L' Eau",
-      "823 O4 | O'Brien, Pat | Rain",
-      "823 O23 | O' Brien, Pat | Rain",
-      "637 M6 | Milk | Milk",
-      "637 M6 | | Milk",
-    ])
-  })
+    637 ?=M6 | | Milk
+    """)
 }
 
 test "coin refuses a title that belongs between two books with one mark" with scenarios {
