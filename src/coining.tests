@@ -244,47 +244,7 @@ const old_marks: List<Text> = ["L44", "M", "M01", "M39", "M4", "M85", "M851", "M
 type TitleNumber = Int where 0 <= it < 18
 type MarkNumber = Int where 0 <= it < 9
 
-fn line_for(title: TitleNumber, mark: Str) -> Text {
-  "599 {mark} | {authors[title / 3]} | {titles[title % 3]}\n"
-}
-
 fn mark_on(line: Str) -> Mark { call_number.parse(line.cut('|').0).mark }
-
-test "on any shelf, a new mark is unused and strictly between its neighbors" (
-  shelf: List<(TitleNumber, MarkNumber)>,
-  new: List<TitleNumber>,
-  is_tidy: Bool,
-) {
-  // A tidy shelf has each title once, with marks that rise and have the right letters.
-  var books = List<(Int, Text)>()
-  for (title, mark) in shelf.sorted() {
-    text = old_marks[mark]
-    rises = books.all(book => book.0 < title and book.1 < text)
-    if not is_tidy or (rises and text.size > 1 and text[0] == authors[title / 3][0]) {
-      books.push((title, text))
-    }
-  }
-
-  before = books.map(((title, mark)) => line_for(title, mark)).join("")
-  after = coin(before + new.map(title => line_for(title, "?")).join("")) catch refusal {
-    expect not is_tidy and refusal.reason.starts_with("no mark")
-    return
-  }
-
-  expect after.starts_with(before)
-  numbers = books.map(book => book.0) + new.map(title => Int(title))
-  all = List.filled_by(numbers.size, at => (numbers[at], mark_on(after.lines()[at])))
-  for (title, mark) in all[books.size..] {
-    if books.any(book => book.0 == title) {
-      expect all[..books.size].has((title, mark))
-      continue
-    }
-
-    expect all.all(other => (other.0 == title) == (other.1 == mark))
-    if all.filter(other => other.0 < title).max() is some((_, low)) { expect low < mark }
-    if all.filter(other => other.0 > title).min() is some((_, high)) { expect mark < high }
-  }
-}
 
 // The two spellings on a line are one subject.
 const subjects: List<(Text, Text)> = [("599", "599.0"), ("J 599", "j 599"), ("J 599.6", "J 599.60")]
@@ -356,11 +316,8 @@ fn has_no_room(title: Int, shelf: [(Int, Text)]) -> Bool {
   least < low or (shelf.first_where(book => book.0 > title) is some((_, high)) and high < least)
 }
 
-test "in any list, each new mark is right for its subject, and nothing else changes" (
-  drawn: List<Row>,
-  is_tidy: Bool,
-) {
-  rows = if is_tidy { tidied(drawn) } else { drawn }
+// Each new mark is right for its subject and nothing else changes, or else there's no room for one.
+fn expect_right_marks(rows: [Row]) {
   var lines = List<Text>(), line_numbers = List<Int>()
   for row in rows {
     if row.starts_box { lines.extend(["", "[Box {lines.size}?]"]) }
@@ -406,6 +363,35 @@ test "in any list, each new mark is right for its subject, and nothing else chan
   }
 
   expect coined == lines.map(line => "{line}\n").join("")
+}
+
+fn in_one_subject(rows: [Row]) -> List<Row> { rows.map(row => Row { ..row, subject: 0 }) }
+
+test "in any list, each new mark is right for its subject, and nothing else changes" (
+  drawn: List<Row>,
+  is_tidy: Bool,
+) {
+  for rows in [drawn, in_one_subject(drawn)] {
+    expect_right_marks(if is_tidy { tidied(rows) } else { rows })
+  }
+}
+
+test "there's room for any title among old ones whose marks rise and could have been coined" (
+  drawn: List<Row>,
+) {
+  var rows = List<Row>(), last = (-1, -1)
+  for row in in_one_subject(drawn).sorted_by(row => (row.title() else -1, row.old_mark() else "")) {
+    if row.kind is :old(title, mark) {
+      could_be_coined = old_marks[mark].size > 1 and old_marks[mark][0] == authors[title / 3][0]
+      if not could_be_coined or title <= last.0 or mark <= last.1 { continue }
+      last = (title, mark)
+    }
+
+    rows.push(row)
+  }
+
+  expect coin(rows.map(row => row.line(row.old_mark() else "?")).join("\n")) succeeds
+  expect_right_marks(rows)
 }
 
 // The lowest mark that the title's author has to lend, unless the author has a mark in this
