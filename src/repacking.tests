@@ -1,6 +1,7 @@
 // Compares the three commands with a model that tries every packing. It goes by the books' ranks,
 // and knows labels only as text.
 import ./box_labels
+import ./packer { SourcedBook }
 import ./packing_list
 import ./report
 import ./samples { ListedBook, Sample }
@@ -47,10 +48,8 @@ fn label_text(start: Text?, end: Text?) -> Text {
   if limits.is_empty() { "all call numbers" } else { limits.join(", ") }
 }
 
-data ModelBook { book: ListedBook, source: Text }
-
 // There's one more of the `edges` than of the `names`, and a spare's two edges are the same.
-data Library { names: List<Text>, edges: List<Int>, books: List<ModelBook> }
+data Library { names: List<Text>, edges: List<Int>, books: List<SourcedBook> }
 
 // The names run the other way from the list's, and some of either may have no match.
 fn Library.new(list: samples.Listing, inner: [Int], first_name: Str) -> Library {
@@ -60,7 +59,7 @@ fn Library.new(list: samples.Listing, inner: [Int], first_name: Str) -> Library 
   Library {
     names: List.filled_by(inner.size + 1, at => if at == 0 { first_name } else { "Crate {at}" }),
     edges,
-    books: list.boxes.flat_map(box => box.books.map(book => ModelBook {
+    books: list.boxes.flat_map(box => box.books.map(book => SourcedBook {
       book,
       source: box.name else "Unnamed box",
     })),
@@ -76,7 +75,7 @@ fn Library.sheet(self, labels: [Text]) -> Text {
   List.filled_by(@names.size, box => "{@names[box]}: {labels[box]}\n").join("")
 }
 
-data Packing { boxes: List<List<ModelBook>>, labels: List<Text> }
+data Packing { boxes: List<List<SourcedBook>>, labels: List<Text> }
 
 // `box_of` has each rank's box. Returns none if that would change an empty box's label.
 fn Library.packing(self, box_of: [Int]) -> Packing? {
@@ -147,8 +146,9 @@ fn Library.sorted_list(self, packing: Packing) -> Text {
     .join("\n")
 }
 
-// Does what the report says, as a packer would, and expects to end with this packing.
-fn Library.follow(self, moves: Str, packing: Packing) {
+// Expects the report to take out the strays, put each box in order and relabel it, as this packing
+// has it.
+fn Library.expect_report(self, moves: Str, packing: Packing) {
   var lines = Deque.of(moves.lines()), boxes = List<List<ListedBook>>()
   for box, name in @names {
     var kept = List<ListedBook>(), takes = List<Text>()
@@ -171,23 +171,8 @@ fn Library.follow(self, moves: Str, packing: Packing) {
 
   for box, name in @names {
     goal = packing.boxes[box]
-    fewest = goal.size - samples.most_that_can_stay(boxes[box])
-    summary = if fewest == 0 { "in order" } else { "move {fewest} of {goal.size} books" }
-    expect lines.pop_front() == "{name}: {summary}"
-
-    for _ in 0..fewest {
-      line = lines.pop_front() else panic("a move is missing")
-      item = @books.first_where(item => line.starts_with("  put {samples.mention(item.book)} "))
-        else panic("there's no such book")
-      source = if item.source == name { "" } else { " from {item.source}" }
-      place = line.strip_prefix("  put {samples.mention(item.book)}{source} ")
-      boxes[box].retain(book => book != item.book)
-      after = boxes[box].find_where(book => place == "right after {samples.mention(book)}")
-      expect after is not none or place == "first"
-      boxes[box].insert((after else -1) + 1, item.book)
-    }
-
-    expect boxes[box] == goal.map(item => item.book)
+    arriving = goal.filter(item => item.source != name)
+    expect packer.follow(edit lines, name, boxes[box], arriving) == goal.map(item => item.book)
   }
 
   for box, label in packing.labels {
@@ -235,7 +220,7 @@ test "sort, moves and ranges all describe the best packing" (
     sorted = repacked_list(plan.listed, plan.labels)
     expect sheet == library.sheet(best.labels)
     expect sorted == library.sorted_list(best)
-    library.follow(report.repacking_moves(plan), best)
+    library.expect_report(report.repacking_moves(plan), best)
 
     // What's printed serves for the next run, which has nothing to do.
     next = Repacking(packing_list.parse(sorted), box_labels.parse(sheet), capacity)

@@ -1,5 +1,5 @@
-// Generated packing lists, for tests that follow a command from its input to its output. The tests
-// judge order by a book's rank, so they don't rely on the program to read or compare call numbers.
+// Generated packing lists, call numbers and names. The tests judge a list's order by its books'
+// ranks, so they don't rely on the program to read or compare those call numbers.
 import ./call_number { CallNumber }
 
 // These are in shelf order, and the two spellings on a line are copies.
@@ -60,20 +60,6 @@ fn add_books(edit lines: List<Text>, samples: [Sample]) -> List<ListedBook> {
 // How a report names the book.
 pub fn mention(book: ListedBook) -> Text {
   "{book.text.cut('|').0.words().list().join(" ")} (line {book.line_number})"
-}
-
-pub fn most_that_can_stay(books: [ListedBook]) -> Int {
-  var ending_at = List<Int>()
-  for at, book in books {
-    var most = 1
-    for before in 0..at {
-      if books[before].rank <= book.rank { most = max(most, ending_at[before] + 1) }
-    }
-
-    ending_at.push(most)
-  }
-
-  ending_at.max() else 0
 }
 
 // Few choices for each part, so that neighbors often share their first parts.
