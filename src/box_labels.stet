@@ -85,11 +85,7 @@ pub fn format(labels: [BoxLabel]) -> Text {
   claim result == lines_for(labels)
 
   var text = ""
-  for at, label in labels {
-    invariant text == lines_for(labels[..at])
-
-    text.add("{label.name}: {label.wording()}\n")
-  }
+  for label in labels { text.add("{label.name}: {label.wording()}\n") }
 
   text
 }

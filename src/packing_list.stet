@@ -36,8 +36,12 @@ pub spec fn is_book_line(line: [u8]) -> Bool {
 
 // True of a bracket, a call number and a |, which is a book's line and no box's heading.
 spec fn is_book_in_brackets(line: Str) -> Bool {
-  inside = line.trim().strip_prefix("[") else return false
-  (number, some(_)) = inside.cut('|') else return false
+  line.trim().strip_prefix("[") is some(rest) and begins_like_book(rest)
+}
+
+spec fn begins_like_book(text: Str) -> Bool {
+  opaque
+  (number, some(_)) = text.cut('|') else return false
   call_number.parse_draft(typing.normalize(number)) succeeds
 }
 
@@ -108,8 +112,6 @@ pub fn entries(text: Str) -> List<Entry> {
   lines = text.lines()
   var entries = List<Entry>()
   read_lines(lines, (at, content) => {
-    invariant are_entries_for(entries, lines, at)
-
     :book(number) = take content else return
     (author, title) = (lines[at].cut('|').1 else "").cut('|')
     entries.push(Entry { line_number: at + 1, number, author, title: title else "" })
@@ -176,7 +178,15 @@ fn parse_line(line: Str, line_number: Int, edit names: Set<Text>) -> Content {
 
 // `rest` is what follows the opening bracket.
 fn parse_heading(rest: Str, line_number: Int, edit names: Set<Text>) -> Text {
+  claim if succeeds { not begins_like_book(rest) }
+
   inside = rest.strip_suffix("]")
+
+  // The closing bracket makes no difference to what comes before the first |.
+  prove if inside is some(name) and rest.has('|') {
+    name.has('|') and name.cut('|').0 == rest.cut('|').0
+  }
+
   if box_names.mistake_in(inside else rest, :heading) is some(mistake) {
     fail Refusal { line_number, reason: mistake.message }
   }

@@ -29,11 +29,6 @@ pub fn labels(boxes: [BookBox]) -> List<BoxLabel> {
   for at, box in boxes {
     invariant labels.size == at and are_joined_up_to(labels, start.place)
     invariant every done, label in labels { is_label_for(label, boxes, done) }
-    invariant every left in 0..at {
-      every right in 0..boxes.size {
-        if are_neighbors(boxes, left, right) { comes_before(boxes[left], boxes[right]) }
-      }
-    }
 
     // `start` is where the next box that has books starts, or the top if the last has gone by.
     invariant if are_empty(boxes, 0, at) { start == open_start }
