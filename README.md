@@ -1,10 +1,11 @@
 # bookbox
 
-Call numbers for a library that keeps its books in traveling boxes. It sorts a packing list, finds
-the fewest books to move in a misordered box, coins author marks for new titles, and prints labels
-for spines and for boxes. Given the labels that are on the boxes, it puts gifts and strays away.
+bookbox is a command for a library that keeps its books in traveling boxes, in call number order. It
+gives each new title an author mark, sorts the packing list, finds the fewest books to move in a
+misordered box, and prints labels for spines and for boxes. Given the labels that are already on the
+boxes, it also says where to put gifts and strays.
 
-Build it with `stet build -o tmp/bookbox`.
+Build it with `stet build -o tmp/bookbox`. The examples below run in order, from this folder.
 
 ## The packing list
 
@@ -28,14 +29,10 @@ A call number has a collection (letters, optional), a subject number (three digi
 decimals), an author mark (a letter and any digits) and a volume (optional). M419 comes before M42,
 and v.2 before v.10.
 
-A box's name can't begin with a call number, marked or with `?`, and a `|`. So a book's line in
-brackets, such as `[599.63 M42 | Mwangi | Camels]`, is refused, while `[Box 1 | Camel A]` is a heading.
-But `[599.63 M42]` could be a box's name, so **a book in brackets that has no `|` is taken for a
-heading,** with no warning. So is one whose call number is mistyped.
-
 ## Commands
 
-Each command reads a file, or standard input, and prints its answer. None changes a file.
+Each command reads a file, or standard input, and prints its answer. None changes a file. The usual
+job is to run `coin` for the new books, `moves` to put the boxes in order, and `ranges` to label them.
 
 **coin** prints the list with a mark in place of each `?`. Muli comes between Mbiti's M42 and
 Mwangi's M43. The other commands need every book to have its mark.
@@ -46,9 +43,9 @@ Mwangi's M43. The other commands need every book to have its mark.
 
 If a new book's author has no marked book in its collection and subject, it borrows the author's
 lowest mark from elsewhere in the list. But if that mark is another title's there, or would put the
-book out of alphabetical order, one is coined as usual. NOTES.md has the details.
+book out of alphabetical order, one is coined as usual. Here `awk 1` joins a line to the list.
 
-    $ echo 'J 398.2 ? | Mbiti, Joy | Hare and Hyena' | cat example.txt - | tmp/bookbox coin | grep Hare
+    $ echo 'J 398.2 ? | Mbiti, Joy | Hare and Hyena' | awk 1 example.txt - | tmp/bookbox coin | grep Hare
     J 398.2 M42 | Mbiti, Joy | Hare and Hyena
 
 Volumes and copies share their title's mark. Case doesn't count, and nor do spaces beside punctuation
@@ -64,7 +61,8 @@ and other punctuation do make a second title.
     Box 3: in order
 
 **ranges** prints a label for each box. Each begins where the one before it ends, so a book that's
-bought later also fits exactly one.
+bought later also fits exactly one. The border between two boxes is as short as it can be, but a
+collection, a subject's three digits and a volume are never cut.
 
     $ tmp/bookbox ranges tmp/marked.txt
     Box 1: before J 599.63 M43
@@ -103,7 +101,7 @@ the fewest labels, and then to take the fewest books out of their boxes. If the 
 message says how many boxes they need.
 
     $ tmp/bookbox ranges tmp/marked.txt > tmp/labels.txt
-    $ printf '[Gifts]\nJ 100 A2\n' | cat tmp/marked.txt - > tmp/gifts.txt
+    $ printf '[Gifts]\nJ 100 A2\n' | awk 1 tmp/marked.txt - > tmp/gifts.txt
     $ tmp/bookbox moves --labels tmp/labels.txt --per-box 4 tmp/gifts.txt
     Box 1: take out 1 of 4 books
       take J 599.63 M425 (line 5) for Box 2
@@ -119,85 +117,57 @@ message says how many boxes they need.
 Given the same options, `sort` prints the list after those moves, and `ranges` prints the next LABELS.
 Save those under new names, since the shell would empty a file before it was read.
 
-When a box is too full, time and memory grow with the books times the boxes. 10,000 books in 250
-boxes take a tenth of a second, and 100,000 in 2,500 take 6 seconds and 2 GB.
+## Limits
+
+Most of these give no warning.
+
+- Joining lists with `cat` hides a book or a heading if the first file has no final line break, since
+  two lines then run together. Use `awk 1 first.txt second.txt`, which ends every line.
+- A box's name can't begin with a call number and a `|`, so `[599.63 M42 | Mwangi | Camels]` is
+  refused. But a book in brackets is taken for a heading if it has no `|`, or if its call number is
+  mistyped.
+- For a book with no author, leave that field blank, as in `637 ? | | Milk`. A dash there doesn't mean
+  "no author". It's an author who files under no letter.
+- Numbers in titles file digit by digit, so Reader 10 comes before Reader 2.
+- Everything after the second `|` is the title, so a note there makes a second title.
+- A new volume's spelling can move a marked title ahead of its neighbor, as `L' Eau` moves `L'Eau`
+  ahead of `Labor`. Later marks there may then be out of order, so it's best to type a new volume just
+  as the first was typed.
+- A heading that LABELS lacks, or spells in another case, is a pile, so all its books are moved.
+- When a labeled box is too full, time and memory grow with the books times the boxes. 10,000 books in
+  250 boxes take a tenth of a second, and 100,000 in 2,500 take 6 seconds and 2 GB.
+
+NOTES.md has the finer rules.
 
 ## What's proved, and what's tested
 
-These are proved for every input, within the limits listed after them. The numbers are those of the
-rules in NOTES.md.
+These are proved for every list that can be read. The proofs don't rule out a crash.
 
-- **Order (1).** Call numbers compare part by part, with subject and mark digits as decimal fractions
-  of any length and volumes as whole numbers.
-- **Sorting (2).** Without `--labels`, `sort` loses, repeats and changes no book's line. Each box's
-  books are in order, and copies keep the order that they had. With `--per-box`, all the books are in
-  order, no box is empty or too full, and copies share a box. The list is then refused exactly when a
-  call number has more copies than a box holds. That new boxes are as full as they can be is only
-  tested.
-- **Books in brackets (2).** `sort`, `moves`, `ranges` and `spines` never read a list in which a line
-  begins with `[`, a call number and `|`. That `coin` refuses it too, and LABELS such a name, is only
-  tested.
-- **Moves (3).** Making the planned moves, one after another, puts the box in order, and no shorter
-  list of moves does.
-- **New marks (4).** A new title's mark, borrowed or not, is strictly between the marks of its
-  alphabetical neighbors, old or new, in its collection and subject. No other title there has that
-  mark. Only books that file under a letter from A to Z count as neighbors. New volumes and copies
-  share their title's mark, the lowest if it has several. A list is only refused if a new book has no
-  title, no letter to file under, or no room for a mark of that letter. Which mark is coined, of
-  those that fit, is only tested, and that includes its letter.
-- **One title, one place (12).** Given which spellings are one title, and where each would file alone,
-  the title files at the earliest in its collection and subject, and the rules above take its books as
-  one. The exception is a title with no author that counts as a copy of one with an author, as
-  NOTES.md describes, which files with that one.
-- **Borrowed marks (4, 11).** A new book whose author has no marked book in its collection and
-  subject gets the author's lowest mark in the list. Only marks with the author's letter and a digit
-  other than 0 count. The one exception is where that mark would break the rules for new marks, given
-  the marked books and the titles that file earlier and have borrowed. That the other books borrow
-  nothing, and are coined as usual, is only tested.
-- **No renumbering (5).** `coin` prints every line, in its place. A line changes exactly when it's a
-  book that has no mark, and then only by getting its new mark in place of the first `?`.
-- **Ranges (6).** Without `--labels`, `ranges` succeeds exactly when each box's books all come before
-  those of the next box that has any. Each book then fits its own box's label, which is printed
-  beside that box's name. If there are any books, every possible call number fits exactly one label.
-- **Shortest labels (7).** Without `--labels`, the border between two boxes is a beginning of the
-  second one's first call number. Cut any shorter, it would let in a book of the box before. The
-  collection, the subject's three digits and the volume are never cut short.
-- **Repacking (8).** With `--labels`, each call number fits exactly one label, both before and after
-  the repacking. The boxes keep their names and order, and each book goes to the one whose label it
-  fits. `sort` loses, repeats and changes no book's line, and prints them all in order, with copies
-  as they were listed. That the three commands describe the same repacking is only tested.
-- **Fewest new labels (9).** With `--labels` and `--per-box`, no box is overfull, and none whose
-  label changes is empty. No other packing that keeps those rules changes fewer labels, and a list is
-  only refused if there's no such packing. If every box has room, no label changes. The number in
-  "needs 5 boxes" is only tested.
-- **Ties and borders (7).** Of the packings that change the fewest labels, the search picks the one
-  that takes the fewest books out, and then has the fullest first boxes. A border that still divides
-  the books rightly is kept, and any other is as short as it can be. That the search is told rightly
-  which box each book is listed in, and that the commands use these choices, is only tested.
-- **A repacking's moves (10).** Given the books that stay in a box and those that arrive, its plan
-  moves every arriving book, and puts no book after one that has yet to arrive. It leaves the box in
-  order, with copies as they were listed, and no shorter plan does. (The proof treats an arriving
-  book as lying in the box until it's moved.) Finding which books leave and arrive is only tested,
-  and so is that following the printed moves gives what `sort` prints.
+- Digits in subject numbers and author marks sort as decimal fractions, and volumes as whole numbers.
+- `sort` puts the books in order, and never loses, repeats or changes a book's line. With `--per-box`,
+  no box is too full, and copies share a box.
+- The moves that are planned for a box put it in order, and no fewer would.
+- `coin` gives every new book a mark, and changes nothing else in any line. It only refuses a book that
+  has no title, no letter to file under, or no room for a mark of that letter.
+- A new title's mark, borrowed or not, is strictly between the marks of its alphabetical neighbors,
+  and no other title in its collection and subject has it. Only books that file under a letter from A
+  to Z count as neighbors. New volumes and copies share their title's mark.
+- A new book that has a mark to borrow gets it, unless it clashes with a marked book or with a title
+  that borrowed first.
+- Each book fits its own box's label. If there are any books, every possible call number fits exactly
+  one label. Without `--labels`, no border could be cut shorter.
+- With `--labels`, no other way to fit the books in those boxes changes fewer labels. A way only counts
+  if every box that it relabels gets a book.
 
-The proofs leave out these jobs, which are only tested:
+These are only tested, many of them on generated lists and against plain models:
 
-- **Reading.** What a call number or a label is read as, and which lists and labels can't be read.
-  What's said above about refusals is about those that can.
-- **Headings.** Which box a book is listed under, as it's read and as it's printed. To the proofs, a
-  book is any line that isn't blank and doesn't begin with `[`. That no book hides behind a stray line
-  break is only tested.
-- **Filing.** Alphabetical order itself, and which spellings are one title or one author.
-- **Printing.** The text of range labels, including their borders, and of moves, spines and messages.
-- **The command line.** That each command and option runs the right code, and the exit codes.
+- How a list and LABELS are read, and which heading each book is read and printed under.
+- Alphabetical order itself, and which spellings are one title or one author.
+- Which mark is coined, of those that fit, and that new boxes are as full as they can be.
+- With `--labels`, which books leave and arrive in each box, how ties are settled, where a shifted
+  border is cut, and that the three commands agree.
+- The wording of moves, labels, spines and messages, the exit codes, and that each command and option
+  runs the right code.
 
-The proofs cover runs that finish, and don't rule out a crash.
-
-The tests generate whole lists. They compare what `sort` prints with a plain version, follow the
-printed moves and compare their number with a search, check every new mark and each refusal for lack
-of room, and read printed range labels back and cut them shorter. Others type each name in two
-ways, and expect it to file the same. They try every letter in both cases, every accent in Unicode's
-blocks of them, and titles with any spaces beside their signs. Borrowing is compared with a model that
-writes the borrowed marks in, and then coins each subject alone. With `--labels`, all three commands
-are compared with a model that tries every packing. One script takes 150,000 books through every
-command and offers their marks to as many more, and another repacks 10,000 in 250 labeled boxes.
+`stet prove` checks the proofs. `stet test --scripts` runs the tests, which include lists of 150,000
+books and more.
