@@ -33,7 +33,7 @@ pub spec fn Name.is_under(self, author: Author) -> Bool {
   @surname == author.surname and @forenames == author.forenames
 }
 
-// Returns a title as it files, without its article. It has been through `typing.normalize`.
+// Returns a title as it files, without its article. Pass it through `typing.normalize` first.
 pub fn words_of(title: Str) -> Text { key(without_article(title)) }
 
 // Text files word by word, whatever its case, accents and punctuation.

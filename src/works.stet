@@ -110,9 +110,9 @@ fn keep_earlier(edit names: Map<Work, Name>, work: Work, take name: Name) {
 // A book with no author files as if its title were its author's surname.
 fn Card.title_as_author(self) -> Author { Author { surname: @words, forenames: "" } }
 
-// So `| | Milk` files just as `| Milk | Milk` does, and is a copy of that book if the subject has
-// it. Returns the name of each such copy. It's enough that any card with the title files as the
-// author does.
+// `| | Milk` files just as `| Milk | Milk` does, so it's a copy of that book if the subject has it.
+// It's enough that one of the title's spellings there files as the author does. Returns the name
+// that each such copy takes.
 fn copies_with_no_author(cards: [Card], earliest: Map<Work, Name>) -> Map<Work, Name> {
   proved require every work: Work { earliest.get(work) == earliest_name(work, cards) }
   claim every card in cards { result.get(card.work) == name_as_copy(card.work, cards) }
